@@ -1,0 +1,17 @@
+# Notes
+
+## Open questions about the spec
+1. **Does a withdrawal cancel a whole vacancy chain?** A group "must move together", but a withdrawal cancels the moves that "depended on it". In a chain, the teachers nearer the vacancy don't depend on those behind them. So their moves stand, and only the moves behind the withdrawal are cancelled. In a circle, every move is.
+2. **Are the methods compared again after a withdrawal?** No. They're compared once, when the list is issued, since switching lists later would change moves that had nothing to do with the withdrawal. To start over, clear that teacher's wishes and issue a new list.
+3. **Does seniority come before the number of requests granted?** Yes, as the command "keeps ranking". A senior teacher gets their best possible school even if two juniors then miss out. That's how the old list can grant more.
+4. **What if a teacher isn't qualified for the post that they hold today?** The roster is refused, since no list could promise a qualified teacher in that post.
+5. **What are the old module's rules?** The spec names them without giving them, so those in legacy/teacher_swaps.py are our own. Check them against the network's rules before real use.
+
+## Rules that must always hold
+1. I'm never moved to a school that I didn't request. If I'm not moved, I keep my own post.
+2. No post holds two teachers, and whoever holds it is qualified for its subject.
+3. If I withdraw, I keep my post, and every move that depended on mine is cancelled. No other move changes.
+4. The old list stands if it grants more requests, so the list that's issued never grants fewer than swaps would.
+5. In the new method, I miss a school only if there's no way to get me there without a senior teacher doing worse.
+6. A group can move without waiting for any other group, and every move is in exactly one group.
+7. An issued list, or a withdrawal that was confirmed, is never lost.
