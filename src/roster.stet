@@ -1,0 +1,137 @@
+// Reads the office's two sheets: the posts, and the teachers who hold them.
+import csv
+import time
+import unicode
+
+// Every post at a school has the same spelling of its name, and so does every wish for it.
+pub data Post { id: Text, school: Text, subject: Text }
+
+pub data Teacher {
+  id: Text,
+  name: Text,
+  post: Size,  // a position in the list of posts
+  subjects: List<Text>,
+  joined: time.Date,
+  wishes: List<Text>,  // schools, first choice first
+}
+
+pub data Mistake { message: Text }
+
+data TeacherRow {
+  teacher: Text,
+  name: Text,
+  post: Text,
+  subjects: Text,
+  joined: time.Date,
+  wishes: Text,
+}
+
+data PostRow { post: Text, school: Text, subject: Text }
+
+TeacherRow is csv.Csv
+PostRow is csv.Csv
+
+fn mistake_at(line: Int, message: Str) -> Mistake { Mistake { message: "line {line}: {message}" } }
+
+// Returns each row that has anything in it, with its line number.
+fn read_rows<Row: csv.Csv + Owned>(text: Str) -> List<(Int, Row)> {
+  var rows = List<(Int, Row)>()
+  {
+    var reader = csv.named_reader(text, ',')
+    reader.rename_columns(name => unicode.name_key(name))
+    for column in csv.column_names<Row>() {
+      if not reader.names.has(column) { fail Mistake { message: "there's no {column} column" } }
+    }
+
+    while reader.next() {
+      if reader.row.all(cell => cell.is_blank()) { continue }
+      rows.push((reader.line, reader.decode<Row>(csv.RecordOptions { trim_cells: true })))
+    }
+  } catch e {
+    fail match e {
+      csv.ParseError(problem) => Mistake { message: "{problem}" }
+      csv.RecordError(problem) => Mistake { message: "{problem}" }
+      Mistake(mistake) => mistake
+    }
+  }
+
+  rows
+}
+
+fn required(line: Int, column: Str, cell: Str) -> Text {
+  text = unicode.trim(cell)
+  if text.is_empty() { fail mistake_at(line, "the {column} is blank") }
+  text
+}
+
+fn split_list(cell: Str) -> List<Text> {
+  cell.split(';').map(item => copy unicode.trim(item)).filter(item => not item.is_empty())
+}
+
+pub fn read_posts(text: Str) -> List<Post> {
+  var posts = List<Post>(), ids = Set<Text>(), spellings = Map<Text, Text>()
+  for (line, row) in read_rows<PostRow>(text) {
+    id = required(line, "post", row.post)
+    if not ids.add(unicode.name_key(id)) { fail mistake_at(line, "post {id} is listed twice") }
+
+    school = required(line, "school", row.school)
+    if school.has(';') {
+      fail mistake_at(line, "a school's name can't have a semicolon, which separates wishes")
+    }
+
+    posts.push(Post {
+      id,
+      school: spellings.get_or_insert(unicode.name_key(school), school),
+      subject: required(line, "subject", row.subject),
+    })
+  }
+
+  posts
+}
+
+fn read_wishes(line: Int, cell: Str, own_school: Str, schools: Map<Text, Text>) -> List<Text> {
+  var wishes = Set<Text>()
+  for wish in split_list(cell) {
+    school = schools.get(unicode.name_key(wish))
+      else fail mistake_at(line, "there's no school named {wish}")
+    if school == own_school {
+      fail mistake_at(line, "{school} is this teacher's own school")
+    }
+
+    if not wishes.add(school) { fail mistake_at(line, "{school} is requested twice") }
+  }
+
+  wishes.keys()
+}
+
+pub fn read_teachers(text: Str, posts: [Post]) -> List<Teacher> {
+  var positions = Map<Text, Size>(), schools = Map<Text, Text>()
+  for position, post in posts {
+    positions[unicode.name_key(post.id)] = position
+    schools[unicode.name_key(post.school)] = post.school
+  }
+
+  var teachers = List<Teacher>(), ids = Set<Text>(), holders = Map<Size, Text>()
+  for (line, row) in read_rows<TeacherRow>(text) {
+    id = required(line, "teacher", row.teacher)
+    if not ids.add(unicode.name_key(id)) { fail mistake_at(line, "teacher {id} is listed twice") }
+
+    post = positions.get(unicode.name_key(required(line, "post", row.post)))
+      else fail mistake_at(line, "there's no post {row.post}")
+    if holders.get(post) is some(holder) {
+      fail mistake_at(line, "post {row.post} is already held by {holder}")
+    }
+
+    holders[post] = id
+    teachers.push(Teacher {
+      id,
+      name: required(line, "name", row.name),
+      post,
+      subjects: split_list(row.subjects),
+      joined: row.joined,
+      wishes: read_wishes(line, row.wishes, posts[post].school, schools),
+    })
+  }
+
+  teachers
+}

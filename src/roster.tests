@@ -1,0 +1,71 @@
+const posts_sheet = "post,school,subject\nK1,Kochi,Maths\nK2,KOCHI,Hindi\nA1,Aluva,Maths\n"
+const header = "teacher,name,post,subjects,joined,wishes\n"
+
+fn posts_mistake(rows: Str) -> Text {
+  _ = read_posts("post,school,subject\n{rows}") catch e { return e.message }
+  "none"
+}
+
+fn teachers_mistake(rows: Str) -> Text {
+  _ = read_teachers("{header}{rows}", read_posts(posts_sheet)) catch e { return e.message }
+  "none"
+}
+
+test "a school has one spelling, however it's typed" {
+  posts = read_posts(posts_sheet)
+  expect posts.map(post => post.school) == ["Kochi", "Kochi", "Aluva"]
+
+  teachers = read_teachers("{header}T1, ലത ,a1,Maths; Hindi,2001-06-01, kochi ;\n", posts)
+  joined = time.Date.of(2001, 6, 1) else panic("that's a date")
+  expect teachers == [
+    Teacher {
+      id: "T1",
+      name: "ലത",
+      post: 2,
+      subjects: ["Maths", "Hindi"],
+      joined,
+      wishes: ["Kochi"],
+    },
+  ]
+}
+
+test "a spreadsheet's export is read, with its extra columns and empty rows" {
+  sheet = "\u{feff}Subject, School ,Note,POST\r\nMaths,\"GHS, Kochi\",,K1\r\n,,,\r\n"
+  expect read_posts(sheet) == [Post { id: "K1", school: "GHS, Kochi", subject: "Maths" }]
+}
+
+test "a missing column is refused, even with no rows" {
+  expect read_posts("") fails Mistake { message: "there's no post column" }
+  expect read_teachers("teacher,name,post,subjects,joined\n", []) fails Mistake {
+    message: "there's no wishes column",
+  }
+}
+
+test "mistakes in the posts" {
+  expect posts_mistake("K1,Kochi,Maths\nk1,Aluva,Maths") == "line 3: post k1 is listed twice"
+  expect posts_mistake("K1,,Maths") == "line 2: the school is blank"
+  expect posts_mistake("K1,Kochi,") == "line 2: the subject is blank"
+  expect posts_mistake("K1,Kochi;Aluva,Maths").contains("semicolon")
+  expect posts_mistake("K1,Kochi")
+    == "a row has a different number of cells than the header, on line 2"
+}
+
+test "mistakes in the teachers" {
+  latha = "T1,Latha,K1,Maths,2001-06-01,"
+  expect teachers_mistake(latha) == "none"
+  expect teachers_mistake("{latha}Kollam") == "line 2: there's no school named Kollam"
+  expect teachers_mistake("{latha}kochi") == "line 2: Kochi is this teacher's own school"
+  expect teachers_mistake("{latha}Aluva;aluva") == "line 2: Aluva is requested twice"
+  expect teachers_mistake("{latha}\nt1,Biju,A1,Maths,2002-06-01,")
+    == "line 3: teacher t1 is listed twice"
+  expect teachers_mistake("{latha}\nT2,Biju,k1,Maths,2002-06-01,")
+    == "line 3: post k1 is already held by T1"
+  expect teachers_mistake("T1,Latha,K9,Maths,2001-06-01,") == "line 2: there's no post K9"
+  expect teachers_mistake("T1,Latha,K1,Maths,2001-02-30,").contains("joined")
+}
+
+test "a damaged sheet is read or refused, and never crashes the reader" (position: u8, byte: u8) {
+  var sheet = copy "{header}T1,Latha,K1,Maths;Hindi,2001-06-01,Aluva\n".bytes
+  sheet[Int(position) % sheet.size] = byte
+  _ = read_teachers(sheet.utf8_lossy(), read_posts(posts_sheet)) catch Mistake(_) {}
+}
