@@ -1,0 +1,1 @@
+# files: legacy/teacher_swaps.py
