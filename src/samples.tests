@@ -1,0 +1,29 @@
+// Small rounds for the other modules' tests.
+import ./roster { Post }
+import ./round { Member, Round }
+
+// Each word of `posts` is a post's id, whose first letter is its school. The subject is Maths,
+// or Hindi if the id ends in h. Each teacher is written as "POST>SCHOOLS", as in "A>CB", from the
+// most senior down. They can teach their post's subject, or both if there's a + at the end.
+pub fn round_of(posts: Str, teachers: Str) -> Round {
+  ids = posts.words().map(id => copy id)
+  members = teachers.words().map(word => {
+    (id, some(wishes)) = word.trim_suffix("+").cut('>') else panic("a teacher needs a >")
+    Member {
+      id: "t{id}",
+      name: "Teacher {id}",
+      own_post: ids.find(id) else panic("that post isn't listed"),
+      may_teach: if word.ends_with("+") { ["Maths", "Hindi"] } else { [subject_of(id)] },
+      wishes: wishes.char_list().map(school => "{school}"),
+    }
+  })
+
+  Round {
+    posts: ids.map(id => Post { id, school: id.first_bytes(1), subject: subject_of(id) }),
+    teachers: members,
+  }
+}
+
+fn subject_of(id: Str) -> Text {
+  if id.ends_with("h") { "Hindi" } else { "Maths" }
+}

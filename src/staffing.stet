@@ -1,0 +1,73 @@
+// Who is in which post after a round. Neither the old module nor the search is proved, so what they
+// propose has to pass a check to become a Staffing, and only a Staffing can be issued.
+import ./round { Member, Round }
+
+pub type Staffing {
+  pub readonly round: Round,
+  pub readonly places: List<Size>,  // each teacher's post
+}
+  claim is_safe(@round, @places)
+
+  // It's also safe for everyone to stay, which a withdrawal relies on.
+  claim is_safe(@round, @round.teachers.map(teacher => teacher.own_post))
+
+spec fn is_safe(round: Round, places: [Size]) -> Bool {
+  places.size == round.teachers.size
+    and (every who in 0..places.size { is_acceptable(round, round.teachers[who], places[who]) })
+    and has_no_shared_post(places)
+}
+
+// The teacher is qualified for the post, and it's their own or is at a school that they requested.
+spec fn is_acceptable(round: Round, teacher: Member, place: Int) -> Bool {
+  0 <= place < round.posts.size
+    and teacher.may_teach.has(round.posts[place].subject)
+    and (place == teacher.own_post or teacher.wishes.has(round.posts[place].school))
+}
+
+spec fn has_no_shared_post(places: [Size]) -> Bool {
+  every a in 0..places.size {
+    every b in 0..places.size {
+      if a != b { places[a] != places[b] }
+    }
+  }
+}
+
+fn passes_check(round: Round, places: [Size]) -> Bool {
+  claim result == is_safe(round, places)
+
+  if places.size != round.teachers.size { return false }
+
+  var taken = Set<Size>()
+  for who, place in places {
+    teacher = round.teachers[who]
+    post = round.posts.get(place) else return false
+    if not teacher.may_teach.has(post.subject) { return false }
+    if place != teacher.own_post and not teacher.wishes.has(post.school) { return false }
+    if not taken.add(place) { return false }
+  }
+
+  true
+}
+
+pub fn Staffing.checked(round: Round, places: [Size]) -> Staffing? {
+  claim (result is not none)
+    == (is_safe(round, places) and is_safe(round, round.teachers.map(teacher => teacher.own_post)))
+  claim if result is some(staffing) { staffing.round == round and staffing.places == places }
+
+  if not passes_check(round, places) or not passes_check(round, round.own_posts()) { return none }
+  Staffing { round, places }
+}
+
+pub fn Staffing.is_moved(self, who: Size) -> Bool { @places[who] != @round.teachers[who].own_post }
+
+pub fn Staffing.granted(self) -> Int {
+  claim result
+    == range_list(0, @places.size).count(who => @places[who] != @round.teachers[who].own_post)
+
+  var count = 0
+  for who in 0..@places.size {
+    if @is_moved(who) { count += 1 }
+  }
+
+  count
+}
