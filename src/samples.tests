@@ -1,4 +1,5 @@
 // Small rounds for the other modules' tests.
+import random
 import ./roster { Post }
 import ./round { Member, Round }
 
@@ -26,4 +27,24 @@ pub fn round_of(posts: Str, teachers: Str) -> Round {
 
 fn subject_of(id: Str) -> Text {
   if id.ends_with("h") { "Hindi" } else { "Maths" }
+}
+
+// Makes a round with few schools and subjects, so that wishes often meet.
+pub fn random_round(seed: u64, post_count: Size, school_count: Size = 4) -> Round {
+  var rng = random.new(seed), posts = List<Text>(), teachers = List<Text>()
+  schools = "ABCDEFGHIJKL".first_bytes(school_count).char_list()
+  for number in 0..post_count {
+    school = schools[rng.below(schools.size)]
+    id = "{school}{number}{if rng.below(4) == 0 { "h" } else { "" }}"
+    posts.push(id)
+    if rng.below(6) == 0 { continue }
+
+    var others = schools.filter(other => other != school)
+    rng.shuffle(edit others)
+    wishes = others.first_items(rng.below(4)).map(wish => "{wish}").join("")
+    teachers.push("{id}>{wishes}{if rng.below(3) == 0 { "+" } else { "" }}")
+  }
+
+  rng.shuffle(edit teachers)
+  round_of(posts.join(" "), teachers.join(" "))
 }
