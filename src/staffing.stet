@@ -71,3 +71,9 @@ pub fn Staffing.granted(self) -> Int {
 
   count
 }
+
+// Which of a teacher's wishes they got, counting from 1.
+pub fn Staffing.choice_granted(self, who: Size) -> Int? {
+  school = @round.posts[@places[who]].school
+  1 + try @round.teachers[who].wishes.find(school)
+}
