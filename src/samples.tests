@@ -2,6 +2,8 @@
 import random
 import ./roster { Post }
 import ./round { Member, Round }
+import ./search
+import ./staffing { Staffing }
 
 // Each word of `posts` is a post's id, whose first letter is its school. The subject is Maths,
 // or Hindi if the id ends in h. Each teacher is written as "POST>SCHOOLS", as in "A>CB", from the
@@ -47,4 +49,8 @@ pub fn random_round(seed: u64, post_count: Size, school_count: Size = 4) -> Roun
 
   rng.shuffle(edit teachers)
   round_of(posts.join(" "), teachers.join(" "))
+}
+
+pub fn searched(round: Round) -> Staffing {
+  Staffing.checked(round, search.follow_wishes(round)) else panic("the search's answer is unsafe")
 }
