@@ -7,12 +7,20 @@ import ./report
 import ./roster { Mistake }
 import ./round { WrongAnswer }
 import ./search
+import ./transfer_list { TransferList }
 
 // Arranges teacher transfers in circles and vacancy chains.
 type Command =
   | compare(posts: cli.File, teachers: cli.File)  // count the requests that each method grants
+  | issue(posts: cli.File, teachers: cli.File, ListFile)  // save a new transfer list, and print it
+  | show(ListFile)  // print a list that was issued
+
+data ListFile {
+  list: cli.File,  // the file that keeps the issued list
+}
 
 Command is cli.Cli
+ListFile is cli.Cli { list as "--list FILE" }
 
 table Cause | exit_code: u8 {
   input     | 1  // something in a file or on the command line is wrong
@@ -23,8 +31,12 @@ table Cause | exit_code: u8 {
 
 type Failure { cause: Cause, message: Text }
 
+fn file_failure(error: io.Error) -> Failure {
+  Failure { cause: :file, message: "{error.unquoted()}" }
+}
+
 fn read_text(file: cli.File) -> Text {
-  io.read_text(file.path()) catch e { fail Failure { cause: :file, message: "{e.unquoted()}" } }
+  io.read_text(file.path()) catch e { fail file_failure(e) }
 }
 
 fn mistake_in(file: cli.File, message: Str) -> Failure {
@@ -53,9 +65,30 @@ fn run_both_methods(posts_file: cli.File, teachers_file: cli.File) -> Comparison
 
 fn bad_method(message: Str) -> Failure { Failure { cause: :method, message } }
 
+fn issue(posts: cli.File, teachers: cli.File, file: cli.File) -> TransferList {
+  list = TransferList.issue(run_both_methods(posts, teachers))
+  io.save_new(file.path(), list.encode()) catch e {
+    if e.reason is :exists {
+      fail mistake_in(file, "this file exists, so give the new list another name")
+    }
+
+    fail file_failure(e)
+  }
+
+  list
+}
+
+fn decode_list(file: cli.File, contents: [u8]) -> TransferList {
+  TransferList.decode(contents) catch e {
+    fail mistake_in(file, "not a valid transfer list: {e.reason}")
+  }
+}
+
 fn run(command: Command) {
   output = match command {
     :compare(posts, teachers) => report.comparison_text(run_both_methods(posts, teachers))
+    :issue(posts, teachers, file) => report.list_text(issue(posts, teachers, file.list))
+    :show(file) => report.list_text(decode_list(file.list, read_text(file.list)))
   }
 
   io.write_stdout(output) catch e {

@@ -1,5 +1,8 @@
 // These tests run the real main and the real Python, on a simulated machine.
-import server/scenarios { CommandResult, run_command, start_command, write_file }
+import server/scenarios {
+  CommandResult, check_all_or_nothing, check_concurrent, read_file, run_command, start_command,
+  write_file,
+}
 import ./old_module { OldModule, Swap }
 
 const sample_posts: [u8] = embed "../sample/posts.csv"
@@ -76,5 +79,88 @@ test "lost output is reported" with scenarios {
     process = start_command("compare posts teachers")
     process.close_output()
     expect process.wait_for_exit(1m) == 4
+  })
+}
+
+const issue_list = "issue posts teachers --list list"
+const show_list = "show --list list"
+
+const sample_groups = """
+
+  Group 1: a circle of 3
+    T01  Latha Nair     GHSS Kollam (KLM-1)    -> GHSS Thrissur (TSR-1)  Maths  choice 1
+    T02  Biju Thomas    GHSS Thrissur (TSR-1)  -> GHSS Kottayam (KTM-1)  Maths  choice 1
+    T03  Fathima Beevi  GHSS Kottayam (KTM-1)  -> GHSS Kollam (KLM-1)    Maths  choice 1
+
+  Group 2: a chain of 3, ending at a vacant post
+    T06  Rahim Kutty    GHSS Kannur (KNR-1)    -> GHSS Thrissur (TSR-2)  Physical Science  choice 1
+    T05  Anitha Joseph  GHSS Thrissur (TSR-2)  -> GHSS Palakkad (PKD-1)  Physical Science  choice 1
+    T04  Suresh Menon   GHSS Palakkad (PKD-1)  -> GHSS Kollam (KLM-2)    Physical Science  choice 1
+
+  Group 3: a swap
+    T07  Deepa Varma   GHSS Kottayam (KTM-2)  -> GHSS Kannur (KNR-2)    Malayalam  choice 1
+    T08  Manoj Pillai  GHSS Kannur (KNR-2)    -> GHSS Kottayam (KTM-2)  Malayalam  choice 1
+
+  Not granted
+    T09  Shiny George  stays at GHS Kalpetta (WYD-1)
+
+  """
+
+test "a list is issued in groups, and outlives changes to the sheets" with scenarios {
+  with_sample(() => {
+    expected = CommandResult { stdout: "{sample_comparison}{sample_groups}" }
+    expect run_command(issue_list) == expected
+    write_file("teachers", header)
+    expect run_command(show_list) == expected
+  })
+}
+
+test "the old list is the one that's issued if it grants more" with scenarios {
+  with_sample(() => {
+    write_file("teachers", "{header}{two_swaps}")
+    printed = run_command(issue_list).stdout
+    expect printed.ends_with("""
+      Group 1: a swap
+        T1  Latha  GHSS Kollam (KLM-1)   -> GHS Kalpetta (WYD-1)  Maths  choice 2
+        T4  Ravi   GHS Kalpetta (WYD-1)  -> GHSS Kollam (KLM-1)   Maths  choice 1
+
+      Group 2: a swap
+        T2  Biju  GHSS Kottayam (KTM-1)  -> GHSS Thrissur (TSR-1)  Maths  choice 1
+        T3  Asha  GHSS Thrissur (TSR-1)  -> GHSS Kottayam (KTM-1)  Maths  choice 2
+
+      """)
+    expect run_command(show_list).stdout == printed
+  })
+}
+
+test "issuing never replaces a file" with scenarios {
+  with_sample(() => {
+    expect run_command("issue posts teachers --list posts")
+      == refusal(1, "posts: this file exists, so give the new list another name")
+    expect read_file("posts") == sample_posts.utf8()
+  })
+}
+
+test "a list that was edited to break a rule is refused" with scenarios {
+  with_sample(() => {
+    _ = run_command(issue_list)
+    saved = read_file("list") else panic("it was just issued")
+    write_file("list", saved.replace(`"wishes":["GHSS Kollam"]`, `"wishes":[]`))
+    expect run_command(show_list)
+      == refusal(1, "list: not a valid transfer list: its moves break a rule")
+
+    write_file("list", saved.first_bytes(100))
+    expect run_command(show_list).stderr.contains("list: not a valid transfer list")
+  })
+}
+
+test "whatever fails, a list is issued whole or not at all" with scenarios {
+  with_sample(() => check_all_or_nothing(issue_list, reads: [show_list]))
+}
+
+test "of two lists that are issued to one file at once, only one is" with scenarios {
+  with_sample(() => {
+    write_file("others", "{header}{two_swaps}")
+    check_concurrent(issue_list, "issue posts others --list list", reads: [show_list])
   })
 }

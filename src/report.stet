@@ -1,7 +1,9 @@
 // Everything that the commands print.
 import unicode
 import ./comparison { Comparison, Method }
+import ./groups { Group }
 import ./staffing { Staffing }
+import ./transfer_list { TransferList }
 
 pub fn comparison_text(comparison: Comparison) -> Text {
   rows: List<List<Text>> = [
@@ -26,4 +28,57 @@ fn method_row(method: Method, staffing: Staffing) -> List<Text> {
   }
 
   [method.title, "{staffing.granted()}", "{first_choices}"]
+}
+
+pub fn list_text(list: TransferList) -> Text {
+  issued = list.issued()
+  var text = comparison_text(list.comparison)
+  for index, group in groups.find_groups(issued) {
+    text.add("\nGroup {index + 1}: {describe(group)}\n")
+    text.add(unicode.format_table(group.teachers.map(who => move_row(issued, who)), []))
+  }
+
+  var refused = List<List<Text>>()
+  for who, teacher in issued.round.teachers {
+    if not teacher.wishes.is_empty() and not issued.is_moved(who) {
+      refused.push(staying_row(issued, who))
+    }
+  }
+
+  if not refused.is_empty() {
+    text.add("\nNot granted\n{unicode.format_table(refused, [])}")
+  }
+
+  text
+}
+
+fn describe(group: Group) -> Text {
+  size = group.teachers.size
+  match group.kind {
+    :circle if size == 2 => "a swap"
+    :circle => "a circle of {size}"
+    :chain if size == 1 => "a move to a vacant post"
+    :chain => "a chain of {size}, ending at a vacant post"
+  }
+}
+
+// A row's first cell is empty, to indent it.
+fn move_row(staffing: Staffing, who: Size) -> List<Text> {
+  teacher = staffing.round.teachers[who]
+  place = staffing.places[who]
+  choice = staffing.choice_granted(who) else panic("a teacher only moves to a requested school")
+  from = post_text(staffing, teacher.own_post)
+  to = post_text(staffing, place)
+  subject = staffing.round.posts[place].subject
+  ["", teacher.id, teacher.name, from, "-> {to}", subject, "choice {choice}"]
+}
+
+fn staying_row(staffing: Staffing, who: Size) -> List<Text> {
+  teacher = staffing.round.teachers[who]
+  ["", teacher.id, teacher.name, "stays at {post_text(staffing, teacher.own_post)}"]
+}
+
+fn post_text(staffing: Staffing, place: Size) -> Text {
+  post = staffing.round.posts[place]
+  "{post.school} ({post.id})"
 }
