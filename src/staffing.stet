@@ -77,3 +77,62 @@ pub fn Staffing.choice_granted(self, who: Size) -> Int? {
   school = @round.posts[@places[who]].school
   1 + try @round.teachers[who].wishes.find(school)
 }
+
+// Keeps a teacher in their own post, and so too whoever was to take that post, and so on. Returns
+// the teachers whose moves were cancelled, in that order.
+pub fn Staffing.withdraw(edit self, who: Size) -> List<Size> {
+  require who < @places.size
+
+  claim @round == old @round
+  claim @places[who] == @round.teachers[who].own_post
+  claim every other in 0..@places.size {
+    @places[other]
+      == if result.has(other) { @round.teachers[other].own_post } else { old @places[other] }
+  }
+
+  // Only a move that depended on this one is cancelled.
+  claim result.is_empty() == (old @places[who] == @round.teachers[who].own_post)
+  claim every other in result { other < @places.size }
+  claim if not result.is_empty() { result[0] == who }
+  claim every at in 1..result.size {
+    (old @places)[result[at]] == @round.teachers[result[at - 1]].own_post
+  }
+
+  var cancelled = List<Size>()
+  if not @is_moved(who) { return cancelled }
+
+  var staying = who
+  loop {
+    invariant @round == old @round and @places.size == old @places.size
+    invariant staying < @places.size and @is_moved(staying)
+    invariant every other in cancelled { other < @places.size }
+    invariant every other in 0..@places.size {
+      @places[other]
+        == if cancelled.has(other) { @round.teachers[other].own_post } else { old @places[other] }
+    }
+
+    // The teacher who has to stay next is the only one who may be sharing a post.
+    invariant every a in 0..@places.size {
+      every b in 0..@places.size {
+        if a != b and a != staying and b != staying { @places[a] != @places[b] }
+      }
+    }
+
+    invariant if cancelled.is_empty() {
+      staying == who
+    } else {
+      cancelled[0] == who
+        and (old @places)[staying] == @round.teachers[cancelled[cancelled.size - 1]].own_post
+    }
+
+    invariant every at in 1..cancelled.size {
+      (old @places)[cancelled[at]] == @round.teachers[cancelled[at - 1]].own_post
+    }
+
+    own_post = @round.teachers[staying].own_post
+    follower = @places.find(own_post)
+    @places[staying] = own_post
+    cancelled.push(staying)
+    staying = follower else return cancelled
+  }
+}
