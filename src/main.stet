@@ -14,6 +14,7 @@ type Command =
   | compare(posts: cli.File, teachers: cli.File)  // count the requests that each method grants
   | issue(posts: cli.File, teachers: cli.File, ListFile)  // save a new transfer list, and print it
   | show(ListFile)  // print a list that was issued
+  | withdraw(teacher: Text, ListFile)  // cancel a teacher's move, and those that depend on it
 
 data ListFile {
   list: cli.File,  // the file that keeps the issued list
@@ -84,11 +85,27 @@ fn decode_list(file: cli.File, contents: [u8]) -> TransferList {
   }
 }
 
+fn withdraw(id: Str, file: cli.File) -> Text {
+  var notice = ""
+  io.update(file.path(), contents => {
+    var list = decode_list(file, contents else fail io.error(file.path(), :missing))
+    who = list.standing.round.find_teacher(id) else fail mistake_in(file, "there's no teacher {id}")
+    cancelled = list.withdraw(who)
+    notice = report.withdrawal_text(list, who, cancelled)
+    list.encode().into_bytes()
+  }) catch io.Error(e) {
+    fail file_failure(e)
+  }
+
+  notice
+}
+
 fn run(command: Command) {
   output = match command {
     :compare(posts, teachers) => report.comparison_text(run_both_methods(posts, teachers))
     :issue(posts, teachers, file) => report.list_text(issue(posts, teachers, file.list))
     :show(file) => report.list_text(decode_list(file.list, read_text(file.list)))
+    :withdraw(teacher, file) => withdraw(teacher, file.list)
   }
 
   io.write_stdout(output) catch e {

@@ -164,3 +164,83 @@ test "of two lists that are issued to one file at once, only one is" with scenar
     check_concurrent(issue_list, "issue posts others --list list", reads: [show_list])
   })
 }
+
+fn with_issued_list(scene: fn()) {
+  with_sample(() => {
+    expect run_command(issue_list).exit_code == 0
+    scene()
+  })
+}
+
+fn withdrawal(id: Str) -> Text { "withdraw {id} --list list" }
+
+test "withdrawals are announced, and the list then shows what stands" with scenarios {
+  with_issued_list(() => {
+    expect run_command(withdrawal("t05")).stdout == """
+      This cancels 2 moves.
+        T05  Anitha Joseph  stays at GHSS Thrissur (TSR-2)  CANCELLED: T05 withdrew
+        T06  Rahim Kutty    stays at GHSS Kannur (KNR-1)    CANCELLED: T05 withdrew
+      After withdrawals: 6 granted, 2 cancelled.
+
+      """
+    expect run_command(withdrawal("T02")).stdout.starts_with("This cancels 3 moves.")
+
+    shown = run_command(show_list).stdout
+    expect shown.starts_with("{sample_comparison}After withdrawals: 3 granted, 5 cancelled.\n")
+    expect teachers_with(shown, "->") == ["T04", "T07", "T08"]
+    expect teachers_with(shown, "CANCELLED: T02 withdrew") == ["T01", "T02", "T03"]
+    expect teachers_with(shown, "CANCELLED: T05 withdrew") == ["T06", "T05"]
+  })
+}
+
+fn teachers_with(printed: Str, words: Str) -> List<Text> {
+  printed.lines().filter(line => line.contains(words)).map(line => copy line.trim().cut(' ').0)
+}
+
+test "a withdrawal from the old list cancels both halves of a swap" with scenarios {
+  with_sample(() => {
+    write_file("teachers", "{header}{two_swaps}")
+    _ = run_command(issue_list)
+    expect teachers_with(run_command(withdrawal("T4")).stdout, "CANCELLED") == ["T4", "T1"]
+    expect teachers_with(run_command(show_list).stdout, "->") == ["T2", "T3"]
+  })
+}
+
+test "a withdrawal with no move behind it changes nothing" with scenarios {
+  with_issued_list(() => {
+    _ = run_command(withdrawal("T05"))
+    saved = read_file("list")
+    for id in ["T05", "T06", "T09", "T10"] {
+      result = run_command(withdrawal(id))
+      expect result.exit_code == 0 and result.stdout.starts_with("That teacher has no move")
+    }
+
+    expect run_command(withdrawal("T99")) == refusal(1, "list: there's no teacher T99")
+    expect read_file("list") == saved
+    expect run_command("withdraw T05 --list gone") == refusal(2, "gone: no such file or folder")
+  })
+}
+
+test "a saved withdrawal that can't have happened is refused" with scenarios {
+  with_issued_list(() => {
+    saved = read_file("list") else panic("it was just issued")
+    for withdrawn in ["[10]", "[0,0]"] {
+      write_file("list", saved.replace(`"withdrawn":[]`, "\"withdrawn\":{withdrawn}"))
+      expect run_command(show_list).stderr.contains("a withdrawal from a move that isn't there")
+    }
+  })
+}
+
+test "whatever fails, a withdrawal is saved whole or not at all" with scenarios {
+  with_issued_list(() => check_all_or_nothing(withdrawal("T05"), reads: [show_list]))
+}
+
+table Rival   | command: Str {
+  same_chain  | "withdraw T04 --list list"
+  other_group | "withdraw T01 --list list"
+  reader      | "show --list list"
+}
+
+test "commands at the same time act as if one came after the other" (rival: Rival) with scenarios {
+  with_issued_list(() => check_concurrent(withdrawal("T05"), rival.command, reads: [show_list]))
+}

@@ -33,9 +33,15 @@ fn method_row(method: Method, staffing: Staffing) -> List<Text> {
 pub fn list_text(list: TransferList) -> Text {
   issued = list.issued()
   var text = comparison_text(list.comparison)
+  if not list.cancelled_by.is_empty() { text.add("After withdrawals: {tally(list)}.\n") }
+
   for index, group in groups.find_groups(issued) {
     text.add("\nGroup {index + 1}: {describe(group)}\n")
-    text.add(unicode.format_table(group.teachers.map(who => move_row(issued, who)), []))
+    rows = group.teachers.map(who => {
+      if list.standing.is_moved(who) { move_row(issued, who) } else { cancelled_row(list, who) }
+    })
+
+    text.add(unicode.format_table(rows, []))
   }
 
   var refused = List<List<Text>>()
@@ -50,6 +56,21 @@ pub fn list_text(list: TransferList) -> Text {
   }
 
   text
+}
+
+pub fn withdrawal_text(list: TransferList, who: Size, cancelled: [Size]) -> Text {
+  if cancelled.is_empty() {
+    row = unicode.format_table([staying_row(list.standing, who)], [])
+    return "That teacher has no move to cancel.\n{row}"
+  }
+
+  rows = unicode.format_table(cancelled.map(teacher => cancelled_row(list, teacher)), [])
+  moves = cancelled.size.with_noun("move", "moves")
+  "This cancels {moves}.\n{rows}After withdrawals: {tally(list)}.\n"
+}
+
+fn tally(list: TransferList) -> Text {
+  "{list.standing.granted()} granted, {list.cancelled_by.size} cancelled"
 }
 
 fn describe(group: Group) -> Text {
@@ -76,6 +97,13 @@ fn move_row(staffing: Staffing, who: Size) -> List<Text> {
 fn staying_row(staffing: Staffing, who: Size) -> List<Text> {
   teacher = staffing.round.teachers[who]
   ["", teacher.id, teacher.name, "stays at {post_text(staffing, teacher.own_post)}"]
+}
+
+fn cancelled_row(list: TransferList, who: Size) -> List<Text> {
+  cause = list.cancelled_by.get(who) else panic("only a withdrawal cancels a move")
+  var row = staying_row(list.standing, who)
+  row.push("CANCELLED: {list.standing.round.teachers[cause].id} withdrew")
+  row
 }
 
 fn post_text(staffing: Staffing, place: Size) -> Text {

@@ -1,4 +1,5 @@
 // One round of transfers: the roster, with the old module's eligibility and ranking applied.
+import unicode
 import ./old_module { OldModule, Swap }
 import ./roster { Mistake, Post, Teacher }
 
@@ -20,6 +21,11 @@ pub fn Round.own_posts(self) -> List<Size> { @teachers.map(teacher => teacher.ow
 
 pub fn Round.request_count(self) -> Int {
   @teachers.count(teacher => not teacher.wishes.is_empty())
+}
+
+pub fn Round.find_teacher(self, id: Str) -> Size? {
+  key = unicode.name_key(id)
+  @teachers.find_where(teacher => unicode.name_key(teacher.id) == key)
 }
 
 // Returns the round, and the post that each of its teachers has under the old method.
