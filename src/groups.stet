@@ -1,5 +1,4 @@
-// Splits a staffing's moves into the groups that have to move together.
-import ./staffing { Staffing }
+// Splits a list's moves into the groups that have to move together.
 
 pub type Kind = circle | chain
 
@@ -8,14 +7,13 @@ pub type Kind = circle | chain
 pub data Group { kind: Kind, teachers: List<Size> }
 
 // The groups are in order of their most senior teachers, and a circle begins with its own.
-pub fn find_groups(staffing: Staffing) -> List<Group> {
-  own_posts = staffing.round.own_posts()
+pub fn find_groups(own_posts: [Size], places: [Size]) -> List<Group> {
   leaving = teachers_by_post(own_posts)
-  arriving = teachers_by_post(staffing.places)
+  arriving = teachers_by_post(places)
 
   var groups = List<Group>(), grouped = Set<Size>()
   for who in 0..own_posts.size {
-    if not staffing.is_moved(who) or grouped.has(who) { continue }
+    if places[who] == own_posts[who] or grouped.has(who) { continue }
 
     // Go back to the teacher whose post is left empty, or all the way around.
     var first: Size = who, kind = Kind.chain
@@ -25,7 +23,7 @@ pub fn find_groups(staffing: Staffing) -> List<Group> {
     }
 
     var teachers: List<Size> = [first], last = first
-    while leaving.get(staffing.places[last]) is some(next) and next != first {
+    while leaving.get(places[last]) is some(next) and next != first {
       teachers.push(next)
       last = next
     }
@@ -40,5 +38,6 @@ pub fn find_groups(staffing: Staffing) -> List<Group> {
 fn teachers_by_post(places: [Size]) -> Map<Size, Size> {
   var teachers = Map<Size, Size>()
   for who, place in places { teachers[place] = who }
+  if teachers.size != places.size { panic("no two teachers share a post") }
   teachers
 }

@@ -1,8 +1,13 @@
 import ./samples { random_round, round_of, searched }
+import ./staffing { Staffing }
+
+fn groups_of(staffing: Staffing) -> List<Group> {
+  find_groups(staffing.round.own_posts(), staffing.places)
+}
 
 test "circles and chains come in order of seniority, and those who stay are left out" {
   round = round_of("A B C D E F G H I J", "H>A E>F A>B F>G B>C D>E C>A I>J")
-  expect find_groups(searched(round)) == [
+  expect groups_of(searched(round)) == [
     Group { kind: :chain, teachers: [5, 1, 3] },
     Group { kind: :circle, teachers: [2, 4, 6] },
     Group { kind: :chain, teachers: [7] },
@@ -11,7 +16,7 @@ test "circles and chains come in order of seniority, and those who stay are left
 
 test "every move is in exactly one group" (seed: u64, post_count: u8) {
   staffing = searched(random_round(seed, post_count, 12))
-  groups = find_groups(staffing)
+  groups = groups_of(staffing)
   own_posts = staffing.round.own_posts()
   for who, place in staffing.places {
     times = groups.sum(group => group.teachers.count(each => each == who))
@@ -22,7 +27,7 @@ test "every move is in exactly one group" (seed: u64, post_count: u8) {
 test "a group can move alone, and each teacher waits for the next" (seed: u64, post_count: u8) {
   staffing = searched(random_round(seed, post_count, 12))
   own_posts = staffing.round.own_posts()
-  for group in find_groups(staffing) {
+  for group in groups_of(staffing) {
     var places = copy own_posts
     for who in group.teachers { places[who] = staffing.places[who] }
     expect Staffing.checked(staffing.round, places) is not none

@@ -35,7 +35,7 @@ pub fn list_text(list: TransferList) -> Text {
   var text = comparison_text(list.comparison)
   if not list.cancelled_by.is_empty() { text.add("After withdrawals: {tally(list)}.\n") }
 
-  for index, group in groups.find_groups(issued) {
+  for index, group in groups.find_groups(issued.round.own_posts(), issued.places) {
     text.add("\nGroup {index + 1}: {describe(group)}\n")
     rows = group.teachers.map(who => {
       if list.standing.is_moved(who) { move_row(issued, who) } else { cancelled_row(list, who) }

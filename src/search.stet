@@ -5,6 +5,7 @@
 // of a post there moves to a post that they'd accept, whose holder moves too, until somebody takes
 // an empty one. That's a vacancy, or in a circle the post that the first teacher left.
 import ./round { Round }
+import ./untangle
 
 type Search {
   options: List<List<Size>>,  // the posts that each teacher would still accept
@@ -23,7 +24,7 @@ pub fn follow_wishes(round: Round) -> List<Size> {
 
   for who, teacher in round.teachers { search.holders[teacher.own_post] = who }
   for who, ranked in choices { search.settle(who, ranked) }
-  search.places
+  untangle.shorten_groups(round, search.places)
 }
 
 // For each teacher, the posts that suit them at each school that they requested, best school first.

@@ -1,0 +1,59 @@
+// A withdrawal can cancel a whole group, so groups should be short. Posts with the same school and
+// subject are equally good to a teacher, and the right choice among them can split a group in two.
+import ./groups
+import ./round { Round }
+
+type Job = (Text, Text)
+
+fn job_of(round: Round, place: Size) -> Job {
+  (round.posts[place].school, round.posts[place].subject)
+}
+
+// Everyone ends up with the same school and subject as in `places`.
+pub fn shorten_groups(round: Round, take places: List<Size>) -> List<Size> {
+  use_idle_vacancies(round, edit places)
+  for group in groups.find_groups(round.own_posts(), places) {
+    split_at_repeats(round, group.teachers, edit places)
+  }
+
+  places
+}
+
+// A teacher needn't wait for a colleague to leave if an equal post has been vacant all along.
+fn use_idle_vacancies(round: Round, edit places: List<Size>) {
+  held = Set.of(round.own_posts())
+  filled = Set.of(places)
+  var idle = Map<Job, List<Size>>()
+  for place in 0..round.posts.size {
+    if not held.has(place) and not filled.has(place) {
+      idle.get_or_insert(job_of(round, place), []).push(place)
+    }
+  }
+
+  for who, teacher in round.teachers {
+    if places[who] == teacher.own_post or not held.has(places[who]) { continue }
+    edit vacancies = idle.get(job_of(round, places[who])) else continue
+    places[who] = vacancies.pop() else continue
+  }
+}
+
+// If two teachers in a group are going to equal posts, they exchange them. That closes the part of
+// the group between them into a circle of its own.
+fn split_at_repeats(round: Round, group: [Size], edit places: List<Size>) {
+  var path = List<Size>(), going_to = Map<Job, Size>()
+  for who in group {
+    job = job_of(round, places[who])
+    earlier = going_to.get(job) else {
+      going_to[job] = who
+      path.push(who)
+      continue
+    }
+
+    while path.last() is some(last) and last != earlier {
+      _ = path.pop()
+      _ = going_to.swap_remove(job_of(round, places[last]))
+    }
+
+    places.swap(earlier, who)
+  }
+}

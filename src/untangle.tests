@@ -1,0 +1,29 @@
+import ./samples { random_round, round_of, searched }
+
+test "a circle that visits a school twice becomes two" {
+  round = round_of("A1 B A2 C", "A1>B B>A A2>C C>A")
+  expect shorten_groups(round, [1, 2, 3, 0]) == [1, 0, 3, 2]
+}
+
+test "a chain that visits a school twice becomes a circle and a shorter chain" {
+  round = round_of("A B1 C B2", "A>B B1>C C>B")
+  expect shorten_groups(round, [1, 2, 3]) == [3, 2, 1]
+}
+
+test "posts in different subjects aren't exchanged" {
+  round = round_of("A B Ah C", "A>B B>A+ Ah>C+ C>A")
+  expect shorten_groups(round, [1, 2, 3, 0]) == [1, 2, 3, 0]
+}
+
+test "an idle vacancy is used in place of a post that has to be left first" {
+  expect shorten_groups(round_of("A B1 B2 C", "A>B B1>C"), [1, 3]) == [2, 3]
+}
+
+test "no group of the new method has two moves to equal posts" (seed: u64, post_count: u8) {
+  round = random_round(seed, post_count, 12)
+  places = searched(round).places
+  for group in groups.find_groups(round.own_posts(), places) {
+    posts = group.teachers.map(who => round.posts[places[who]])
+    expect Set.of(posts.map(post => "{post.school} {post.subject}")).size == posts.size
+  }
+}
