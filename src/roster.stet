@@ -122,6 +122,9 @@ pub fn read_teachers(text: Str, posts: [Post]) -> List<Teacher> {
       fail mistake_at(line, "post {row.post} is already held by {holder}")
     }
 
+    // Python's dates begin at the year 1.
+    if not 1 <= row.joined.year <= 9999 { fail mistake_at(line, "{row.joined} isn't a real date") }
+
     holders[post] = id
     teachers.push(Teacher {
       id,

@@ -62,6 +62,7 @@ test "mistakes in the teachers" {
     == "line 3: post k1 is already held by T1"
   expect teachers_mistake("T1,Latha,K9,Maths,2001-06-01,") == "line 2: there's no post K9"
   expect teachers_mistake("T1,Latha,K1,Maths,2001-02-30,").contains("joined")
+  expect teachers_mistake("T1,Latha,K1,Maths,0000-01-01,") == "line 2: 0000-01-01 isn't a real date"
 }
 
 test "a damaged sheet is read or refused, and never crashes the reader" (position: u8, byte: u8) {
