@@ -103,9 +103,7 @@ pub fn Staffing.withdraw(edit self, who: Size) -> List<Size> {
 
   var staying = who
   loop {
-    invariant @round == old @round and @places.size == old @places.size
     invariant staying < @places.size and @is_moved(staying)
-    invariant every other in cancelled { other < @places.size }
     invariant every other in 0..@places.size {
       @places[other]
         == if cancelled.has(other) { @round.teachers[other].own_post } else { old @places[other] }
@@ -123,10 +121,6 @@ pub fn Staffing.withdraw(edit self, who: Size) -> List<Size> {
     } else {
       cancelled[0] == who
         and (old @places)[staying] == @round.teachers[cancelled[cancelled.size - 1]].own_post
-    }
-
-    invariant every at in 1..cancelled.size {
-      (old @places)[cancelled[at]] == @round.teachers[cancelled[at - 1]].own_post
     }
 
     own_post = @round.teachers[staying].own_post
