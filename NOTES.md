@@ -15,3 +15,16 @@
 5. In the new method, I miss a school only if there's no way to get me there without a senior teacher doing worse.
 6. A group can move without waiting for any other group, and every move is in exactly one group.
 7. An issued list, or a withdrawal that was confirmed, is never lost.
+
+## Other rules
+- A request is one teacher with at least one wish. It's granted if they move to any school that they listed.
+- A teacher is eligible for a post in one of their subjects. Physics or Chemistry also covers Physical Science, Botany or Zoology covers Natural Science, and History, Geography, Economics or Political Science covers Social Science.
+- The earlier joining date is senior. A tie goes to the id that sorts first as text, so T10 is before T2.
+- The old module takes teachers by seniority, and swaps each with the most senior willing colleague at their best school that has one.
+- Ids, schools, subjects and column names match whatever their case and the spaces around them.
+- A sheet is refused for a repeated id, a post with two holders, an unknown post, or a wish that's repeated, unknown or for the teacher's own school. A wish for a school with no suitable post just isn't granted.
+- A teacher may move to a post in another of their subjects. Nobody changes posts within their own school.
+- Where a school has several posts in one subject, the new method chooses among them to shorten groups: no group has two moves to the same school and subject.
+- Groups are numbered by their most senior teachers, and keep their numbers after withdrawals. A cancelled move stays in its group, marked with who withdrew.
+- A withdrawal can't be undone, and a post that it frees isn't offered to anyone else. One by a teacher who has no move, or no longer has one, succeeds and changes nothing.
+- `issue` never replaces a file, since that could erase withdrawals.
