@@ -55,7 +55,10 @@ fn model_withdrawals(issued: Staffing, withdrawn: [Size]) -> List<Size> {
   places
 }
 
-test "withdrawals in any order match the model" (seed: u64, picks: List<u8>) {
+// That's enough for every teacher in the round to withdraw twice.
+type Picks = List<u8> where it.size <= 60
+
+test "withdrawals in any order match the model" (seed: u64, picks: Picks) {
   issued = searched(random_round(seed, 30, 8))
   var staffing = copy issued, withdrawn = List<Size>()
   for pick in picks {
