@@ -235,6 +235,38 @@ test "whatever fails, a withdrawal is saved whole or not at all" with scenarios 
   with_issued_list(() => check_all_or_nothing(withdrawal("T05"), reads: [show_list]))
 }
 
+fn with_network(posts: Str, teachers: Str, scene: fn()) {
+  with_sample(() => {
+    write_file("posts", "post,school,subject\n{posts}")
+    write_file("teachers", "{header}{teachers}")
+    expect run_command(issue_list).exit_code == 0
+    scene()
+  })
+}
+
+test "a vacancy is used however its subject is typed, so the move outlives a withdrawal"
+    with scenarios {
+  posts = "A1,A,Maths\nB1,B,Maths\nB2,B,{each("Maths", "MATHS")}\nC1,C,Maths"
+  teachers = "T1,Latha,A1,Maths,2005-06-01,B\nT2,Biju,B1,Maths,2001-06-01,C"
+  with_network(posts, teachers, () => {
+    expect teachers_with(run_command(withdrawal("T2")).stdout, "CANCELLED") == ["T2"]
+    expect teachers_with(run_command(show_list).stdout, "-> B (B2)") == ["T1"]
+  })
+}
+
+test "a group has one move to a school and subject, however that's typed" with scenarios {
+  posts = "A1,A,Maths\nA2,A,Maths\nB1,B,Maths\nB2,B,{each("Maths", "MATHS")}"
+  teachers = """
+    T1,Latha,A1,Maths,2001-06-01,B
+    T2,Biju,B2,Maths,2002-06-01,A
+    T3,Asha,A2,Maths,2003-06-01,B
+    """
+  with_network(posts, teachers, () => {
+    expect teachers_with(run_command(withdrawal("T1")).stdout, "CANCELLED") == ["T1", "T2"]
+    expect teachers_with(run_command(show_list).stdout, "-> B (B1)") == ["T3"]
+  })
+}
+
 table Rival   | command: Str {
   same_chain  | "withdraw T04 --list list"
   other_group | "withdraw T01 --list list"

@@ -4,6 +4,7 @@ import time
 import unicode
 
 // Every post at a school has the same spelling of its name, and so does every wish for it.
+// A subject has one spelling too, so other modules can compare both as plain text.
 pub data Post { id: Text, school: Text, subject: Text }
 
 pub data Teacher {
@@ -68,8 +69,12 @@ fn split_list(cell: Str) -> List<Text> {
   cell.split(';').map(item => copy unicode.trim(item)).filter(item => not item.is_empty())
 }
 
+// The old module also ignores how many spaces are between a subject's words.
+fn subject_key(subject: Str) -> Text { unicode.name_key(unicode.words(subject).join(" ")) }
+
 pub fn read_posts(text: Str) -> List<Post> {
-  var posts = List<Post>(), ids = Set<Text>(), spellings = Map<Text, Text>()
+  var posts = List<Post>(), ids = Set<Text>()
+  var schools = Map<Text, Text>(), subjects = Map<Text, Text>()  // the first spelling of each
   for (line, row) in read_rows<PostRow>(text) {
     id = required(line, "post", row.post)
     if not ids.add(unicode.name_key(id)) { fail mistake_at(line, "post {id} is listed twice") }
@@ -79,10 +84,11 @@ pub fn read_posts(text: Str) -> List<Post> {
       fail mistake_at(line, "a school's name can't have a semicolon, which separates wishes")
     }
 
+    subject = required(line, "subject", row.subject)
     posts.push(Post {
       id,
-      school: spellings.get_or_insert(unicode.name_key(school), school),
-      subject: required(line, "subject", row.subject),
+      school: schools.get_or_insert(unicode.name_key(school), school),
+      subject: subjects.get_or_insert(subject_key(subject), subject),
     })
   }
 
@@ -105,10 +111,11 @@ fn read_wishes(line: Int, cell: Str, own_school: Str, schools: Map<Text, Text>) 
 }
 
 pub fn read_teachers(text: Str, posts: [Post]) -> List<Teacher> {
-  var positions = Map<Text, Size>(), schools = Map<Text, Text>()
+  var positions = Map<Text, Size>(), schools = Map<Text, Text>(), subjects = Map<Text, Text>()
   for position, post in posts {
     positions[unicode.name_key(post.id)] = position
     schools[unicode.name_key(post.school)] = post.school
+    subjects[subject_key(post.subject)] = post.subject
   }
 
   var teachers = List<Teacher>(), ids = Set<Text>(), holders = Map<Size, Text>()
@@ -130,7 +137,7 @@ pub fn read_teachers(text: Str, posts: [Post]) -> List<Teacher> {
       id,
       name: required(line, "name", row.name),
       post,
-      subjects: split_list(row.subjects),
+      subjects: split_list(row.subjects).map(typed => subjects.get(subject_key(typed)) else typed),
       joined: row.joined,
       wishes: read_wishes(line, row.wishes, posts[post].school, schools),
     })

@@ -29,6 +29,21 @@ test "a school has one spelling, however it's typed" {
   ]
 }
 
+test "a subject has one spelling, however it's typed" {
+  (first, other) = each(
+    ("Maths", " MATHS "),
+    ("Social Science", "social \u{a0} science"),
+    // one vowel sign, or its halves
+    ("\u{d15}\u{d4b}\u{d21}\u{d4d}", "\u{d15}\u{d47}\u{d3e}\u{d21}\u{d4d}"),
+  )
+
+  posts = read_posts("post,school,subject\nK1,Kochi,{first}\nA1,Aluva,{other}\nA2,Aluva,Hindi")
+  expect posts.map(post => post.subject) == [first, first, "Hindi"]
+
+  teachers = read_teachers("{header}T1,Latha,A1,{other};Urdu,2001-06-01,", posts)
+  expect teachers[0].subjects == [first, "Urdu"]
+}
+
 test "a spreadsheet's export is read, with its extra columns and empty rows" {
   sheet = "\u{feff}Subject, School ,Note,POST\r\nMaths,\"GHS, Kochi\",,K1\r\n,,,\r\n"
   expect read_posts(sheet) == [Post { id: "K1", school: "GHS, Kochi", subject: "Maths" }]
