@@ -3,6 +3,8 @@ import server/scenarios {
   CommandResult, check_all_or_nothing, check_concurrent, read_file, run_command, start_command,
   write_file,
 }
+import unicode
+import ./networks { Network, PostCount, Typing, random_network }
 import ./old_module { OldModule, Swap }
 
 const sample_posts: [u8] = embed "../sample/posts.csv"
@@ -275,4 +277,20 @@ table Rival   | command: Str {
 
 test "commands at the same time act as if one came after the other" (rival: Rival) with scenarios {
   with_issued_list(() => check_concurrent(withdrawal("T05"), rival.command, reads: [show_list]))
+}
+
+// Returns the words of the list that's issued, in lower case.
+fn issued_words(network: Network, typing: Typing, list: Str) -> List<Text> {
+  write_file("posts", networks.posts_sheet(network, typing))
+  write_file("teachers", networks.teachers_sheet(network, typing))
+  result = run_command("issue posts teachers --list {list}")
+  expect result.exit_code == 0
+  unicode.name_key(result.stdout).words().map(word => copy word)
+}
+
+test "how names are typed changes no move" (seed: u64, post_count: PostCount) with scenarios {
+  network = random_network(seed, post_count)
+  with_sample(() => {
+    expect issued_words(network, :careless(seed), "one") == issued_words(network, :tidy, "other")
+  })
 }

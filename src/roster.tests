@@ -1,3 +1,5 @@
+import ./networks { PostCount, random_network }
+
 const posts_sheet = "post,school,subject\nK1,Kochi,Maths\nK2,KOCHI,Hindi\nA1,Aluva,Maths\n"
 const header = "teacher,name,post,subjects,joined,wishes\n"
 
@@ -84,4 +86,11 @@ test "a damaged sheet is read or refused, and never crashes the reader" (positio
   var sheet = copy "{header}T1,Latha,K1,Maths;Hindi,2001-06-01,Aluva\n".bytes
   sheet[Int(position) % sheet.size] = byte
   _ = read_teachers(sheet.utf8_lossy(), read_posts(posts_sheet)) catch Mistake(_) {}
+}
+
+test "tidy sheets are read as they were written" (seed: u64, post_count: PostCount) {
+  network = random_network(seed, post_count)
+  posts = read_posts(networks.posts_sheet(network, :tidy))
+  expect posts == network.posts
+  expect read_teachers(networks.teachers_sheet(network, :tidy), posts) == network.teachers
 }

@@ -1,0 +1,119 @@
+// Made-up networks for the other modules' tests, and their sheets as a careless clerk types them.
+import random { Rng }
+import time
+import unicode
+import ./roster { Post, Teacher }
+
+// Every name in it has its usual spelling.
+pub data Network { posts: List<Post>, teachers: List<Teacher> }
+
+// A network's number of posts. With its four schools, that's enough for wishes to meet.
+pub type PostCount = Int where 0 <= it <= 40
+
+const schools: List<Text> = ["GHS Aluva", "Kochi", "Kollam", "കോട്ടയം"]
+
+const subjects: List<Text> = [
+  "Maths", "Physics", "Physical Science", "Natural Science", "Social Science",
+]
+
+// What qualifies a teacher for a post, as NOTES.md gives it.
+pub fn degrees_for(subject: Str) -> List<Text> {
+  match subject {
+    "Physical Science" => [subject, "Physics", "Chemistry"]
+    "Natural Science" => [subject, "Botany", "Zoology"]
+    "Social Science" => [subject, "History", "Geography", "Economics", "Political Science"]
+    else => [subject]
+  }
+}
+
+fn one_of(edit rng: Rng, names: [Text]) -> Text { names[rng.below(names.size)] }
+
+// Teachers often join on the same day, and the sheet is in neither id nor seniority order.
+pub fn random_network(seed: u64, post_count: PostCount) -> Network {
+  var rng = random.new(seed), posts = List<Post>(), teachers = List<Teacher>()
+  taught = subjects[rng.below(subjects.size)..]
+  for number in 0..post_count {
+    post = Post {
+      id: "P{number}",
+      school: one_of(edit rng, schools),
+      subject: one_of(edit rng, taught),
+    }
+
+    posts.push(post)
+  }
+
+  for number, post in posts {
+    if rng.below(5) == 0 { continue }
+
+    var degrees: List<Text> = [one_of(edit rng, degrees_for(post.subject))]
+    for _ in 0..rng.below(3) {
+      degrees.push_unique(one_of(edit rng, degrees_for(one_of(edit rng, subjects))))
+    }
+
+    var others = schools.filter(school => {
+      school != post.school and posts.any(other => other.school == school)
+    })
+
+    rng.shuffle(edit others)
+    teachers.push(Teacher {
+      id: "T{number}",
+      name: "Teacher {number}",
+      post: number,
+      subjects: degrees,
+      joined: time.Date.of(2000 + rng.below(3), 9 + rng.below(2), 9 + rng.below(2))
+        else panic("that's a date"),
+      wishes: others.first_items(rng.below(4)),
+    })
+  }
+
+  rng.shuffle(edit teachers)
+  Network { posts, teachers }
+}
+
+pub type Typing = tidy | careless(seed: u64)
+
+type Clerk { rng: Rng? }
+
+fn Clerk.new(typing: Typing) -> Clerk {
+  Clerk { rng: if typing is :careless(seed) { random.new(seed) } else { none } }
+}
+
+fn Clerk.name(edit self, name: Str) -> Text {
+  edit rng = @rng else return name
+  match rng.below(5) {
+    0 => name.upper_ascii()
+    1 => name.lower_ascii()
+    2 => " {name}\u{a0}"
+    3 => unicode.nfd(name)
+    else => name
+  }
+}
+
+fn Clerk.subject(edit self, subject: Str) -> Text {
+  edit rng = @rng else return subject
+  spaced = subject.replace(" ", " ".repeat(1 + rng.below(2)))
+  @name(spaced)
+}
+
+pub fn posts_sheet(network: Network, typing: Typing) -> Text {
+  var clerk = Clerk(typing)
+  var sheet = "{clerk.name("post")},{clerk.name("school")},{clerk.name("subject")}\n"
+  for post in network.posts {
+    sheet.add("{clerk.name(post.id)},{clerk.name(post.school)},{clerk.subject(post.subject)}\n")
+  }
+
+  sheet
+}
+
+pub fn teachers_sheet(network: Network, typing: Typing) -> Text {
+  var clerk = Clerk(typing)
+  var sheet = "teacher,name,post,subjects,joined,{clerk.name("wishes")}\n"
+  for teacher in network.teachers {
+    post = clerk.name(network.posts[teacher.post].id)
+    degrees = teacher.subjects.map(subject => clerk.subject(subject)).join(";")
+    wishes = teacher.wishes.map(school => clerk.name(school)).join(";")
+    sheet.add("{teacher.id},{teacher.name},{post},{degrees},{teacher.joined},{wishes}\n")
+  }
+
+  sheet
+}
