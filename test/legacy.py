@@ -4,6 +4,7 @@
 import sys
 import unittest
 from datetime import date
+from itertools import product
 from pathlib import Path
 
 sys.dont_write_bytecode = True
@@ -34,11 +35,35 @@ class Eligibility(unittest.TestCase):
         self.assertFalse(is_eligible(physics, "Chemistry"))
         self.assertFalse(is_eligible(teacher("b", subjects=("Physical Science",)), "Physics"))
 
+    def test_every_degree_against_every_subject_however_they_are_typed(self):
+        also_covers = {
+            "Physics": "Physical Science",
+            "Chemistry": "Physical Science",
+            "Botany": "Natural Science",
+            "Zoology": "Natural Science",
+            "History": "Social Science",
+            "Geography": "Social Science",
+            "Economics": "Social Science",
+            "Political Science": "Social Science",
+        }
+        subjects = {*also_covers, *also_covers.values(), "Maths", "Science"}
+        typings = str, str.upper, lambda name: f" {name.lower().replace(' ', '  ')} "
+        for degree, subject, type_degree, type_subject in product(subjects, subjects, typings, typings):
+            self.assertEqual(
+                is_eligible(teacher("a", subjects=(type_degree(degree),)), type_subject(subject)),
+                subject in (degree, also_covers.get(degree)),
+                (degree, subject),
+            )
+
 
 class Seniority(unittest.TestCase):
     def test_longer_service_comes_first_and_then_the_id(self):
         teachers = [teacher("a", year=2010), teacher("c", year=1999), teacher("b", year=1999)]
         self.assertEqual([each.id for each in rank_by_seniority(teachers)], ["b", "c", "a"])
+
+    def test_a_tie_goes_by_the_ids_text_with_capitals_first(self):
+        teachers = [teacher("t1"), teacher("T2"), teacher("T10")]
+        self.assertEqual([each.id for each in rank_by_seniority(teachers)], ["T10", "T2", "t1"])
 
 
 class Swaps(unittest.TestCase):
