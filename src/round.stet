@@ -28,8 +28,66 @@ pub fn Round.find_teacher(self, id: Str) -> Size? {
   @teachers.find_where(teacher => unicode.name_key(teacher.id) == key)
 }
 
+// The round has the sheets' posts and teachers. Nobody is added, left out or given another's
+// wishes.
+pub spec fn is_of_sheets(round: Round, posts: [Post], teachers: [Teacher]) -> Bool {
+  round.posts == posts
+    and round.teachers.size == teachers.size
+    and (every member in round.teachers {
+      any teacher in teachers { is_same(member, teacher) }
+    })
+    and (every teacher in teachers {
+      any member in round.teachers { is_same(member, teacher) }
+    })
+}
+
+pub spec fn is_same(member: Member, teacher: Teacher) -> Bool {
+  member.id == teacher.id
+    and member.name == teacher.name
+    and member.own_post == teacher.post
+    and member.wishes == teacher.wishes
+}
+
+// The members are these teachers, in this order.
+spec fn are_same(members: [Member], teachers: [Teacher]) -> Bool {
+  members.size == teachers.size
+    and every who in 0..members.size { is_same(members[who], teachers[who]) }
+}
+
 // Returns the round, and the post that each of its teachers has under the old method.
 pub fn consult_old_module(posts: [Post], teachers: [Teacher]) -> (Round, List<Size>) {
+  claim if succeeds { is_of_sheets(result.0, posts, teachers) }
+
+  // Each of the old module's answers is applied to the teacher that it was about.
+  claim if succeeds {
+    any rank(_, all) returned ranked { all == teachers and are_same(result.0.teachers, ranked) }
+  }
+
+  claim if succeeds {
+    any OldModule.eligible_subjects(asked_posts, asked) returned eligible {
+      asked_posts == posts
+        and are_same(result.0.teachers, asked)
+        and result.0.teachers.map(member => member.may_teach) == eligible
+    }
+  }
+
+  claim if succeeds {
+    any OldModule.pair_swaps(asked_posts, asked) returned swaps {
+      asked_posts == posts
+        and are_same(result.0.teachers, asked)
+        and is_swapped(asked.map(teacher => teacher.post), swaps, result.1)
+    }
+  }
+
+  // It's asked about the teachers as the sheet has them, with their own degrees.
+  claim before OldModule.eligible_subjects(_, asked) {
+    every teacher in asked { teachers.has(teacher) }
+  }
+
+  claim before OldModule.pair_swaps(_, asked) {
+    every teacher in asked { teachers.has(teacher) }
+  }
+
   ranked = rank(posts, teachers)
   eligible = OldModule.eligible_subjects(posts, ranked)
   if eligible.size != ranked.size { fail WrongAnswer { about: "eligibility" } }
@@ -58,6 +116,20 @@ pub fn consult_old_module(posts: [Post], teachers: [Teacher]) -> (Round, List<Si
 }
 
 fn rank(posts: [Post], teachers: [Teacher]) -> List<Teacher> {
+  claim if succeeds {
+    result.size == teachers.size
+      and (every teacher in result { teachers.has(teacher) })
+      and (every teacher in teachers { result.has(teacher) })
+  }
+
+  claim if succeeds {
+    any OldModule.rank(_, asked) returned order {
+      asked == teachers
+        and order.size == result.size
+        and every at in 0..order.size { teachers.get(order[at]) == result[at] }
+    }
+  }
+
   order = OldModule.rank(posts, teachers)
   if order.sorted() != List.filled_by(teachers.size, position => position) {
     fail WrongAnswer { about: "seniority" }
@@ -66,7 +138,24 @@ fn rank(posts: [Post], teachers: [Teacher]) -> List<Teacher> {
   order.map(position => teachers[position])
 }
 
+// The two teachers in each swap have each other's posts, and everyone else has their own.
+spec fn is_swapped(own_posts: [Size], swaps: [Swap], places: [Size]) -> Bool {
+  places.size == own_posts.size
+    and (every swap in swaps {
+      swap.senior < places.size
+        and swap.junior < places.size
+        and places[swap.senior] == own_posts[swap.junior]
+        and places[swap.junior] == own_posts[swap.senior]
+    })
+    and every who in 0..places.size {
+      places[who] == own_posts[who]
+        or any swap in swaps { who == swap.senior or who == swap.junior }
+    }
+}
+
 fn apply_swaps(take places: List<Size>, swaps: [Swap]) -> List<Size> {
+  claim if succeeds { is_swapped(old places, swaps, result) }
+
   var paired = Set<Size>()
   for swap in swaps {
     for teacher in [swap.senior, swap.junior] {

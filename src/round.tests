@@ -1,4 +1,5 @@
 // These tests call the real Python, except where they set its answer.
+import ./networks { Network, PostCount, random_network }
 
 fn consult(rows: Str) -> (Round, List<Size>) {
   posts = roster.read_posts("""
@@ -46,4 +47,11 @@ test "a swap has to be between two real teachers who are in no other" {
   (senior, junior) = each((0, 2), (2, 2), (2, 3))
   OldModule.pair_swaps.answer_next([Swap { senior: 0, junior: 1 }, Swap { senior, junior }])
   expect consult(three) fails WrongAnswer { about: "swaps" }
+}
+
+test "a fair roster is accepted, seniors first" (seed: u64, post_count: PostCount) {
+  Network { posts, teachers } = random_network(seed, post_count)
+  (round, _) = consult_old_module(posts, teachers)
+  ranked = teachers.sorted_by(teacher => (teacher.joined, teacher.id[..]))
+  expect round.teachers.map(member => member.id) == ranked.map(teacher => teacher.id)
 }
