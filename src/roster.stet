@@ -60,6 +60,8 @@ fn read_rows<Row: csv.Csv + Owned>(text: Str) -> List<(Int, Row)> {
 }
 
 fn required(line: Int, column: Str, cell: Str) -> Text {
+  claim if succeeds { result == unicode.trim(cell) }
+
   text = unicode.trim(cell)
   if text.is_empty() { fail mistake_at(line, "the {column} is blank") }
   text
@@ -72,10 +74,42 @@ fn split_list(cell: Str) -> List<Text> {
 // The old module also ignores how many spaces are between a subject's words.
 fn subject_key(subject: Str) -> Text { unicode.name_key(unicode.words(subject).join(" ")) }
 
+spec fn is_post_of(post: Post, row: PostRow) -> Bool {
+  post.id == unicode.trim(row.post)
+    and unicode.name_key(post.school) == unicode.name_key(unicode.trim(row.school))
+    and subject_key(post.subject) == subject_key(unicode.trim(row.subject))
+}
+
 pub fn read_posts(text: Str) -> List<Post> {
+  // Each row is one post.
+  claim if succeeds {
+    any read_rows<PostRow>(sheet) returned rows {
+      sheet == text
+        and result.size == rows.size
+        and every at in 0..rows.size { is_post_of(result[at], rows[at].1) }
+    }
+  }
+
+  // No school or subject is spelled in two ways.
+  claim if succeeds {
+    every a in result {
+      every b in result {
+        (a.school == b.school) == (unicode.name_key(a.school) == unicode.name_key(b.school))
+          and (a.subject == b.subject) == (subject_key(a.subject) == subject_key(b.subject))
+      }
+    }
+  }
+
   var posts = List<Post>(), ids = Set<Text>()
   var schools = Map<Text, Text>(), subjects = Map<Text, Text>()  // the first spelling of each
-  for (line, row) in read_rows<PostRow>(text) {
+  rows = read_rows<PostRow>(text)
+  for done, (line, row) in rows {
+    invariant every key, school in schools { unicode.name_key(school) == key }
+    invariant every key, subject in subjects { subject_key(subject) == key }
+    invariant every post in posts { schools.get(unicode.name_key(post.school)) == post.school }
+    invariant every post in posts { subjects.get(subject_key(post.subject)) == post.subject }
+    invariant posts.size == done and every at in 0..done { is_post_of(posts[at], rows[at].1) }
+
     id = required(line, "post", row.post)
     if not ids.add(unicode.name_key(id)) { fail mistake_at(line, "post {id} is listed twice") }
 
@@ -95,9 +129,22 @@ pub fn read_posts(text: Str) -> List<Post> {
   posts
 }
 
+// The wishes are the schools that were typed, in the same order.
+spec fn are_wishes_of(wishes: [Text], typed: [Text]) -> Bool {
+  wishes.size == typed.size
+    and every at in 0..wishes.size { unicode.name_key(wishes[at]) == unicode.name_key(typed[at]) }
+}
+
 fn read_wishes(line: Int, cell: Str, own_school: Str, schools: Map<Text, Text>) -> List<Text> {
+  proved require every key, school in schools { unicode.name_key(school) == key }
+
+  claim if succeeds { are_wishes_of(result, split_list(cell)) }
+
   var wishes = Set<Text>()
-  for wish in split_list(cell) {
+  typed = split_list(cell)
+  for done, wish in typed {
+    invariant are_wishes_of(wishes.keys(), typed[..done])
+
     school = schools.get(unicode.name_key(wish))
       else fail mistake_at(line, "there's no school named {wish}")
     if school == own_school {
@@ -110,16 +157,57 @@ fn read_wishes(line: Int, cell: Str, own_school: Str, schools: Map<Text, Text>) 
   wishes.keys()
 }
 
+spec fn is_teacher_of(teacher: Teacher, row: TeacherRow, posts: [Post]) -> Bool {
+  teacher.id == unicode.trim(row.teacher)
+    and teacher.joined == row.joined
+    and teacher.post < posts.size
+    and unicode.name_key(posts[teacher.post].id) == unicode.name_key(unicode.trim(row.post))
+    and are_wishes_of(teacher.wishes, split_list(row.wishes))
+}
+
 pub fn read_teachers(text: Str, posts: [Post]) -> List<Teacher> {
+  // Each row is one teacher, who has the post and the wishes that the row names.
+  claim if succeeds {
+    any read_rows<TeacherRow>(sheet) returned rows {
+      sheet == text
+        and result.size == rows.size
+        and every at in 0..rows.size { is_teacher_of(result[at], rows[at].1, posts) }
+    }
+  }
+
+  // An id names one teacher, so one can't be mistaken for another.
+  claim if succeeds {
+    every a in 0..result.size {
+      every b in 0..a {
+        unicode.name_key(result[a].id) != unicode.name_key(result[b].id)
+      }
+    }
+  }
+
   var positions = Map<Text, Size>(), schools = Map<Text, Text>(), subjects = Map<Text, Text>()
   for position, post in posts {
+    invariant every key, school in schools { unicode.name_key(school) == key }
+    invariant every key, at in positions {
+      at < posts.size and unicode.name_key(posts[at].id) == key
+    }
+
     positions[unicode.name_key(post.id)] = position
     schools[unicode.name_key(post.school)] = post.school
     subjects[subject_key(post.subject)] = post.subject
   }
 
   var teachers = List<Teacher>(), ids = Set<Text>(), holders = Map<Size, Text>()
-  for (line, row) in read_rows<TeacherRow>(text) {
+  rows = read_rows<TeacherRow>(text)
+  for done, (line, row) in rows {
+    invariant teachers.size == done
+    invariant every at in 0..done { is_teacher_of(teachers[at], rows[at].1, posts) }
+    invariant every teacher in teachers { ids.has(unicode.name_key(teacher.id)) }
+    invariant every a in 0..done {
+      every b in 0..a {
+        unicode.name_key(teachers[a].id) != unicode.name_key(teachers[b].id)
+      }
+    }
+
     id = required(line, "teacher", row.teacher)
     if not ids.add(unicode.name_key(id)) { fail mistake_at(line, "teacher {id} is listed twice") }
 
