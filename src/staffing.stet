@@ -93,6 +93,7 @@ pub fn Staffing.withdraw(edit self, who: Size) -> List<Size> {
   // Only a move that depended on this one is cancelled.
   claim result.is_empty() == (old @places[who] == @round.teachers[who].own_post)
   claim every other in result { other < @places.size }
+  claim every other in result { (old @places)[other] != @round.teachers[other].own_post }
   claim if not result.is_empty() { result[0] == who }
   claim every at in 1..result.size {
     (old @places)[result[at]] == @round.teachers[result[at - 1]].own_post

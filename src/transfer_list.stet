@@ -2,14 +2,56 @@
 // change when the office's sheets do.
 import json { Json }
 import ./comparison { Comparison }
+import ./dependence { depends_on, is_part_of, stays, takes_post_of }
 import ./round { Round }
 import ./staffing { Staffing }
 
 pub type TransferList {
   pub readonly comparison: Comparison,
   pub readonly standing: Staffing,  // the winning list, less the moves that were cancelled
-  withdrawn: List<Size>,  // in the order that they withdrew
+  pub readonly withdrawn: List<Size>,  // in the order that they withdrew
   pub readonly cancelled_by: Map<Size, Size>,  // whose withdrawal cancelled each teacher's move
+}
+  claim is_outcome(@comparison.winning_list(), @withdrawn, @standing, @cancelled_by)
+  claim are_possible(@comparison.winning_list(), @withdrawn)
+
+// A move is cancelled by the first withdrawal that it depends on. Every other move stands as
+// issued.
+spec fn is_outcome(
+  issued: Staffing,
+  withdrawn: [Size],
+  standing: Staffing,
+  cancelled_by: Map<Size, Size>,
+) -> Bool {
+  standing.round == issued.round
+    and (every who, _ in cancelled_by { who < issued.places.size and not stays(issued, who) })
+    and every who in 0..issued.places.size {
+      cancelled_by.get(who) == first_cause(issued, withdrawn, who)
+        and standing.places[who]
+          == if cancelled_by.has(who) {
+            issued.round.teachers[who].own_post
+          } else {
+            issued.places[who]
+          }
+    }
+}
+
+spec fn first_cause(issued: Staffing, withdrawn: [Size], who: Int) -> Size? {
+  claim (result is none) == every other in withdrawn { not depends_on(issued, who, other) }
+  claim if result is some(cause) { withdrawn.has(cause) and depends_on(issued, who, cause) }
+
+  last = withdrawn.last() else return none
+  if first_cause(issued, withdrawn[..withdrawn.size - 1], who) is some(earlier) { return earlier }
+  if depends_on(issued, who, last) { last } else { none }
+}
+
+// Each teacher who withdrew had a move, which no earlier withdrawal had cancelled.
+spec fn are_possible(issued: Staffing, withdrawn: [Size]) -> Bool {
+  every at in 0..withdrawn.size {
+    withdrawn[at] < issued.places.size
+      and not stays(issued, withdrawn[at])
+      and first_cause(issued, withdrawn[..at], withdrawn[at]) is none
+  }
 }
 
 data Saved { round: Round, swapped: List<Size>, circled: List<Size>, withdrawn: List<Size> = [] }
@@ -20,6 +62,7 @@ pub data Damaged { reason: Text }
 
 pub fn TransferList.issue(take comparison: Comparison) -> TransferList {
   claim result.standing == (old comparison).winning_list()
+  claim result.comparison == old comparison and result.withdrawn.is_empty()
 
   standing = comparison.winning_list()
   TransferList { comparison, standing, withdrawn: [], cancelled_by: Map() }
@@ -29,9 +72,64 @@ pub fn TransferList.issued(self) -> Staffing { @comparison.winning_list() }
 
 // Returns the teachers whose moves were cancelled. If there are none, the list is unchanged.
 pub fn TransferList.withdraw(edit self, who: Size) -> List<Size> {
+  require who < @standing.places.size
+
+  claim @comparison == old @comparison
+  claim stays(@standing, who)
+  claim result.is_empty() == stays(old @standing, who)
+  claim @withdrawn == if result.is_empty() { old @withdrawn } else { old @withdrawn + [who] }
+  claim if result.is_empty() { self == old self }
+
+  // It names just the moves that stood until now and depended on this one.
+  claim every other in result { other < @standing.places.size }
+  claim every other in 0..@standing.places.size {
+    result.has(other)
+      == (not stays(old @standing, other) and depends_on(@comparison.winning_list(), other, who))
+  }
+
+  spec issued = @comparison.winning_list()
+  spec before = @standing
   cancelled = @standing.withdraw(who)
+  prove is_part_of(before, issued) and is_part_of(@standing, issued)
+  prove every other in cancelled { not stays(before, other) }
+  prove every at in 1..cancelled.size { takes_post_of(issued, cancelled[at], cancelled[at - 1]) }
+  prove every at in 0..cancelled.size { depends_on(issued, cancelled[at], who) } by {
+    dependence.line_depends(issued, cancelled, at)
+  }
+
+  prove every other in 0..issued.places.size {
+    if depends_on(issued, other, who) { stays(@standing, other) }
+  } by {
+    dependence.dependents_stay(@standing, issued, other, who)
+  }
+
+  prove every other in 0..issued.places.size {
+    first_cause(issued, @withdrawn + [who], other)
+      == if first_cause(issued, @withdrawn, other) is some(earlier) {
+        earlier
+      } else if depends_on(issued, other, who) {
+        who
+      } else {
+        none
+      }
+  }
+
+  prove every other in 0..issued.places.size {
+    if not cancelled.is_empty() and depends_on(issued, other, who) { not stays(issued, other) }
+  } by {
+    dependence.dependents_move(issued, other, who)
+  }
+
   if not cancelled.is_empty() { @withdrawn.push(who) }
-  for teacher in cancelled { @cancelled_by[teacher] = who }
+  for done, teacher in cancelled {
+    invariant every other: Size {
+      @cancelled_by.get(other)
+        == if cancelled[..done].has(other) { who } else { (old @cancelled_by).get(other) }
+    }
+
+    @cancelled_by[teacher] = who
+  }
+
   cancelled
 }
 
