@@ -133,7 +133,24 @@ pub fn TransferList.withdraw(edit self, who: Size) -> List<Size> {
   cancelled
 }
 
+spec fn saved_form(list: TransferList) -> Saved {
+  Saved {
+    round: list.comparison.swaps.round,
+    swapped: list.comparison.swaps.places,
+    circled: list.comparison.circles.places,
+    withdrawn: list.withdrawn,
+  }
+}
+
+// A file with these contents holds this list.
+pub spec fn is_file_of(contents: [u8], list: TransferList) -> Bool {
+  is_utf8(json.unmarked(contents))
+    and json.means_as_saved(json.unmarked(contents), saved_form(list))
+}
+
 pub fn TransferList.encode(self) -> Text {
+  claim is_file_of(result, self)
+
   json.encode(Saved {
     round: @comparison.swaps.round,
     swapped: @comparison.swaps.places,
@@ -142,15 +159,31 @@ pub fn TransferList.encode(self) -> Text {
   }) + "\n"
 }
 
-// The moves are checked again, since anyone may have edited the file.
 pub fn TransferList.decode(contents: [u8]) -> TransferList {
-  saved = json.decode_saved<Saved>(contents) catch e { fail Damaged { reason: "{e}" } }
+  claim if succeeds { is_file_of(contents, result) }
+  claim every list: TransferList {
+    if is_file_of(contents, list) { succeeds and result == list }
+  }
+
+  restore(json.decode_saved<Saved>(contents) catch e { fail Damaged { reason: "{e}" } })
+}
+
+// The moves are checked again, since anyone may have edited the file.
+fn restore(saved: Saved) -> TransferList {
+  claim if succeeds { saved_form(result) == saved }
+  claim every list: TransferList {
+    if saved_form(list) == saved { succeeds }
+  }
+
   comparison = Comparison.checked(saved.round, saved.swapped, saved.circled) catch _ {
     fail Damaged { reason: "its moves break a rule" }
   }
 
+  spec checked = comparison
   var list = TransferList.issue(comparison)
-  for who in saved.withdrawn {
+  for done, who in saved.withdrawn {
+    invariant list.comparison == checked and list.withdrawn == saved.withdrawn[..done]
+
     if who >= saved.round.teachers.size or list.withdraw(who).is_empty() {
       fail Damaged { reason: "it has a withdrawal from a move that isn't there" }
     }
@@ -158,3 +191,11 @@ pub fn TransferList.decode(contents: [u8]) -> TransferList {
 
   list
 }
+
+// What's saved settles the rest of a list.
+proof fn saved_form_is_enough(a: TransferList, b: TransferList) {
+  about saved_form(a), saved_form(b)
+  claim if saved_form(a) == saved_form(b) { a == b }
+}
+
+pub proof fn reads_back(list: TransferList) { claim TransferList.decode(list.encode()) == list }

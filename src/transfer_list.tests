@@ -1,4 +1,5 @@
 import ./groups
+import ./report
 import ./samples { random_round, round_of }
 import ./search
 
@@ -34,5 +35,35 @@ test "a withdrawal cancels a printed circle, or a chain down to its line" (
     }
 
     expect list.cancelled_by == expected
+  }
+}
+
+test "a list reads back, and prints the same, after any withdrawals" (seed: u64, picks: Picks) {
+  var list = list_for(random_round(seed, 30, 8))
+  for pick in picks { _ = list.withdraw(Int(pick) % list.standing.places.size) }
+
+  read_back = TransferList.decode(list.encode())
+  expect read_back == list and report.list_text(read_back) == report.list_text(list)
+}
+
+// An earlier version saved this, when a subject could have two spellings.
+const earlier_file: [u8] = embed "../test/data/earlier_list.json"
+
+test "a list that an earlier version issued keeps its moves and withdrawals" {
+  list = TransferList.decode(earlier_file)
+  expect list.issued().places == [3, 1] and list.standing.places == [1, 0]
+  expect list.cancelled_by == Map.of_pairs([(0, 0), (1, 0)])
+  expect list.encode().bytes == earlier_file
+}
+
+test "a list with any digit changed is refused or printed, and never crashes" {
+  for position, byte in earlier_file {
+    if not byte.is_digit() { continue }
+    for digit in "012349".bytes {
+      var contents = copy earlier_file
+      contents[position] = digit
+      list = TransferList.decode(contents) catch Damaged(_) { continue }
+      expect report.list_text(list).starts_with("2 requests")
+    }
   }
 }
