@@ -3,11 +3,12 @@ import glue
 import io
 import system
 import ./comparison { Comparison, Unsafe }
+import ./dependence { stays }
 import ./report
 import ./roster { Mistake }
-import ./round { WrongAnswer }
+import ./round { WrongAnswer, has_id, is_of_sheets }
 import ./search
-import ./transfer_list { TransferList }
+import ./transfer_list { TransferList, is_file_of }
 
 // Arranges teacher transfers in circles and vacancy chains.
 type Command =
@@ -32,6 +33,10 @@ table Cause | exit_code: u8 {
 
 type Failure { cause: Cause, message: Text }
 
+// A file is only ever written as a new list, which replaces nothing, or to record a withdrawal.
+claim never uses files except [files.read, io.save_new, io.update]
+claim never uses io.update except [withdraw]
+
 fn file_failure(error: io.Error) -> Failure {
   Failure { cause: :file, message: "{error.unquoted()}" }
 }
@@ -45,6 +50,31 @@ fn mistake_in(file: cli.File, message: Str) -> Failure {
 }
 
 fn run_both_methods(posts_file: cli.File, teachers_file: cli.File) -> Comparison {
+  // The round that's checked is the one in these two files.
+  claim before roster.read_posts(text) { last read_text(posts_file) returned text }
+  claim before roster.read_teachers(text, posts) {
+    last read_text(teachers_file) returned text and roster.read_posts(_) returned posts
+  }
+
+  claim if succeeds {
+    any roster.read_teachers(_, posts) returned teachers {
+      is_of_sheets(result.swaps.round, posts, teachers)
+    }
+  }
+
+  // Neither method is credited with the other's list.
+  claim if succeeds {
+    any round.consult_old_module(_, _) returned answer {
+      result.swaps.round == answer.0 and result.swaps.places == answer.1
+    }
+  }
+
+  claim if succeeds {
+    any search.follow_wishes(searched) returned places {
+      result.circles.round == searched and result.circles.places == places
+    }
+  }
+
   posts = roster.read_posts(read_text(posts_file)) catch Mistake(e) {
     fail mistake_in(posts_file, e.message)
   }
@@ -67,6 +97,16 @@ fn run_both_methods(posts_file: cli.File, teachers_file: cli.File) -> Comparison
 fn bad_method(message: Str) -> Failure { Failure { cause: :method, message } }
 
 fn issue(posts: cli.File, teachers: cli.File, file: cli.File) -> TransferList {
+  claim if succeeds {
+    result.withdrawn.is_empty()
+      and (any run_both_methods(from_posts, from_teachers) returned comparison {
+        from_posts == posts and from_teachers == teachers and result.comparison == comparison
+      })
+      and any io.save_new(path, contents, _) returned _ {
+        path == file.path() and is_file_of(contents, result)
+      }
+  }
+
   list = TransferList.issue(run_both_methods(posts, teachers))
   io.save_new(file.path(), list.encode()) catch e {
     if e.reason is :exists {
@@ -85,9 +125,38 @@ fn decode_list(file: cli.File, contents: [u8]) -> TransferList {
   }
 }
 
+// It's the same list, with every earlier withdrawal, and now this teacher stays in their own post.
+spec fn is_withdrawal(was: TransferList, now: TransferList, who: Int) -> Bool {
+  now.comparison == was.comparison
+    and stays(now.standing, who)
+    and now.withdrawn
+      == if stays(was.standing, who) { was.withdrawn } else { was.withdrawn + [who] }
+}
+
+spec fn records_withdrawal(before: [u8], after: [u8], id: Str) -> Bool {
+  any was: TransferList {
+    any now: TransferList {
+      any who in 0..was.standing.places.size {
+        is_file_of(before, was)
+          and is_file_of(after, now)
+          and has_id(was.standing.round.teachers[who], id)
+          and is_withdrawal(was, now, who)
+      }
+    }
+  }
+}
+
 fn withdraw(id: Str, file: cli.File) -> Text {
+  claim if succeeds {
+    any io.update(path, _, _, _) returned _ { path == file.path() }
+  }
+
   var notice = ""
   io.update(file.path(), contents => {
+    claim if succeeds {
+      contents is some(before) and records_withdrawal(before, result, id)
+    }
+
     var list = decode_list(file, contents else fail io.error(file.path(), :missing))
     who = list.standing.round.find_teacher(id) else fail mistake_in(file, "there's no teacher {id}")
     cancelled = list.withdraw(who)
@@ -101,6 +170,15 @@ fn withdraw(id: Str, file: cli.File) -> Text {
 }
 
 fn run(command: Command) {
+  // Nothing is announced until it has been saved.
+  claim before io.write_stdout(_) {
+    match command {
+      :issue(_, _, file) => issue(file: file.list) returned _
+      :withdraw(id, file) => withdraw(id, file.list) returned _
+      else => true
+    }
+  }
+
   output = match command {
     :compare(posts, teachers) => report.comparison_text(run_both_methods(posts, teachers))
     :issue(posts, teachers, file) => report.list_text(issue(posts, teachers, file.list))

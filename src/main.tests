@@ -269,6 +269,18 @@ test "a group has one move to a school and subject, however that's typed" with s
   })
 }
 
+test "a list or a withdrawal is saved even if its output is lost" with scenarios {
+  with_sample(() => {
+    for command in [issue_list, "withdraw T05 --list list"] {
+      process = start_command(command)
+      process.close_output()
+      expect process.wait_for_exit(1m) == 4
+    }
+
+    expect teachers_with(run_command(show_list).stdout, "CANCELLED") == ["T06", "T05"]
+  })
+}
+
 table Rival   | command: Str {
   same_chain  | "withdraw T04 --list list"
   other_group | "withdraw T01 --list list"

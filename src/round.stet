@@ -23,7 +23,16 @@ pub fn Round.request_count(self) -> Int {
   @teachers.count(teacher => not teacher.wishes.is_empty())
 }
 
+pub spec fn has_id(teacher: Member, id: Str) -> Bool {
+  unicode.name_key(teacher.id) == unicode.name_key(id)
+}
+
 pub fn Round.find_teacher(self, id: Str) -> Size? {
+  claim match result {
+    some(who) => who < @teachers.size and has_id(@teachers[who], id)
+    none => every teacher in @teachers { not has_id(teacher, id) }
+  }
+
   key = unicode.name_key(id)
   @teachers.find_where(teacher => unicode.name_key(teacher.id) == key)
 }
