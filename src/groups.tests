@@ -42,3 +42,12 @@ test "a group can move alone, and each teacher waits for the next" (seed: u64, p
     }
   }
 }
+
+test "groups are in order of their most senior teachers" (seed: u64, post_count: u8) {
+  groups = groups_of(searched(random_round(seed, post_count, 12)))
+  seniors = groups.map(group => group.teachers.min() else panic("no group is empty"))
+  expect seniors.is_sorted()
+  for at, group in groups {
+    expect group.kind is :chain or group.teachers[0] == seniors[at]
+  }
+}
