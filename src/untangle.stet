@@ -9,10 +9,33 @@ fn job_of(round: Round, place: Size) -> Job {
   (round.posts[place].school, round.posts[place].subject)
 }
 
-// Everyone ends up with the same school and subject as in `places`.
+spec fn has_job(round: Round, place: Int, job: Job) -> Bool {
+  0 <= place < round.posts.size
+    and round.posts[place].school == job.0
+    and round.posts[place].subject == job.1
+}
+
+// Everyone has the same school and subject in both.
+spec fn has_same_jobs(round: Round, before: [Size], after: [Size]) -> Bool {
+  after.size == before.size
+    and every who in 0..before.size { is_equal_post(round, before[who], after[who]) }
+}
+
+spec fn is_equal_post(round: Round, a: Int, b: Int) -> Bool {
+  a == b
+    or (0 <= a < round.posts.size
+      and 0 <= b < round.posts.size
+      and round.posts[a].school == round.posts[b].school
+      and round.posts[a].subject == round.posts[b].subject)
+}
+
 pub fn shorten_groups(round: Round, take places: List<Size>) -> List<Size> {
+  claim has_same_jobs(round, old places, result)
+
   use_idle_vacancies(round, edit places)
   for group in groups.find_groups(round.own_posts(), places) {
+    invariant has_same_jobs(round, old places, places)
+
     split_at_repeats(round, group.teachers, edit places)
   }
 
@@ -21,16 +44,28 @@ pub fn shorten_groups(round: Round, take places: List<Size>) -> List<Size> {
 
 // A teacher needn't wait for a colleague to leave if an equal post has been vacant all along.
 fn use_idle_vacancies(round: Round, edit places: List<Size>) {
+  claim has_same_jobs(round, old places, places)
+
   held = Set.of(round.own_posts())
   filled = Set.of(places)
   var idle = Map<Job, List<Size>>()
   for place in 0..round.posts.size {
+    invariant every job, vacancies in idle {
+      every vacancy in vacancies { has_job(round, vacancy, job) }
+    }
+
     if not held.has(place) and not filled.has(place) {
       idle.get_or_insert(job_of(round, place), []).push(place)
     }
   }
 
   for who, teacher in round.teachers {
+    invariant every job, vacancies in idle {
+      every vacancy in vacancies { has_job(round, vacancy, job) }
+    }
+
+    invariant has_same_jobs(round, old places, places)
+
     if places[who] == teacher.own_post or not held.has(places[who]) { continue }
     edit vacancies = idle.get(job_of(round, places[who])) else continue
     places[who] = vacancies.pop() else continue
@@ -40,8 +75,16 @@ fn use_idle_vacancies(round: Round, edit places: List<Size>) {
 // If two teachers in a group are going to equal posts, they exchange them. That closes the part of
 // the group between them into a circle of its own.
 fn split_at_repeats(round: Round, group: [Size], edit places: List<Size>) {
+  claim has_same_jobs(round, old places, places)
+
   var path = List<Size>(), going_to = Map<Job, Size>()
   for who in group {
+    invariant every job, teacher in going_to {
+      teacher < places.size and has_job(round, places[teacher], job)
+    }
+
+    invariant has_same_jobs(round, old places, places)
+
     job = job_of(round, places[who])
     earlier = going_to.get(job) else {
       going_to[job] = who

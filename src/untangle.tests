@@ -27,3 +27,17 @@ test "no group of the new method has two moves to equal posts" (seed: u64, post_
     expect Set.of(posts.map(post => "{post.school} {post.subject}")).size == posts.size
   }
 }
+
+test "nobody waits for a colleague while an equal post is idle" (seed: u64, post_count: u8) {
+  round = random_round(seed, post_count, 12)
+  own_posts = round.own_posts()
+  places = searched(round).places
+  for idle, vacancy in round.posts {
+    if own_posts.has(idle) or places.has(idle) { continue }
+    for who, place in places {
+      post = round.posts[place]
+      is_waiting = place != own_posts[who] and own_posts.has(place)
+      expect not (is_waiting and post.school == vacancy.school and post.subject == vacancy.subject)
+    }
+  }
+}
