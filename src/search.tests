@@ -1,3 +1,5 @@
+import ./roster { Post }
+import ./round { Member }
 import ./samples { random_round, round_of }
 import ./staffing { Staffing }
 
@@ -65,4 +67,72 @@ test "nobody could do better without a senior doing worse" {
 test "a larger round's answer passes the check" (seed: u64, post_count: u8) {
   round = random_round(seed, post_count, 12)
   expect Staffing.checked(round, follow_wishes(round)) is not none
+}
+
+// Rounds that are too large for that get a second model, which matches teachers to posts afresh.
+fn can_place_all(options: [List<Size>]) -> Bool {
+  var holders = Map<Size, Size>()
+  for who in 0..options.size {
+    var tried = Set<Size>()
+    if not make_room(who, options, edit holders, edit tried) { return false }
+  }
+
+  true
+}
+
+fn make_room(
+  who: Size,
+  options: [List<Size>],
+  edit holders: Map<Size, Size>,
+  edit tried: Set<Size>,
+) -> Bool {
+  for place in options[who] {
+    if not tried.add(place) { continue }
+    if holders.get(place) is some(holder)
+        and not make_room(holder, options, edit holders, edit tried) {
+      continue
+    }
+
+    holders[place] = who
+    return true
+  }
+
+  false
+}
+
+test "in a larger round, any better school would make a senior do worse" {
+  for seed in 0..60 {
+    round = random_round(u64(seed), 20 + 2 * seed, 12)
+    places = follow_wishes(round)
+    all_posts = List.filled_by(round.posts.size, place => Size(place))
+    var options = List.filled_by(
+      places.size,
+      who => all_posts.filter(place => choice_of(round, who, place) is not none),
+    )
+    for who, place in places {
+      granted = choice_of(round, who, place) else panic("the search's answer is unsafe")
+      acceptable = options[who]
+      options[who] = acceptable.filter(
+        other => choice_of(round, who, other) is some(choice) and choice < granted
+      )
+      expect not can_place_all(options)
+      options[who] = acceptable.filter(other => choice_of(round, who, other) == granted)
+    }
+  }
+}
+
+test "a circle is found however long it is" {
+  size = 2_000
+  round = Round {
+    posts: List.filled_by(size, at => Post { id: "P{at}", school: "S{at}", subject: "Maths" }),
+    teachers: List.filled_by(size, who => Member {
+      id: "T{who}",
+      name: "Teacher {who}",
+      own_post: who,
+      may_teach: ["Maths"],
+      wishes: ["S{(who + 1) % size}"],
+    }),
+  }
+
+  expect follow_wishes(round) == List.filled_by(size, who => (who + 1) % size)
 }
