@@ -3,7 +3,8 @@
 import json { Json }
 import ./comparison { Comparison }
 import ./dependence { depends_on, is_part_of, stays, takes_post_of }
-import ./round { Round }
+import ./roster { Post, Teacher }
+import ./round { Round, is_of_sheets }
 import ./staffing { Staffing }
 
 pub type TransferList {
@@ -51,6 +52,22 @@ spec fn are_possible(issued: Staffing, withdrawn: [Size]) -> Bool {
     withdrawn[at] < issued.places.size
       and not stays(issued, withdrawn[at])
       and first_cause(issued, withdrawn[..at], withdrawn[at]) is none
+  }
+}
+
+// In the sheets' own terms: whoever withdraws, each teacher has their own post or a school that
+// they asked for, and nobody else has that post.
+pub proof fn harms_nobody(list: TransferList, posts: [Post], teachers: [Teacher]) {
+  require is_of_sheets(list.comparison.swaps.round, posts, teachers)
+
+  spec places = list.standing.places
+  claim every teacher in teachers {
+    any who in 0..places.size {
+      list.standing.round.teachers[who].id == teacher.id
+        and places[who] < posts.size
+        and (places[who] == teacher.post or teacher.wishes.has(posts[places[who]].school))
+        and every other in 0..places.size { other == who or places[other] != places[who] }
+    }
   }
 }
 
