@@ -71,7 +71,6 @@ pub proof fn line_depends(issued: Staffing, line: [Size], at: Int) {
   claim depends_on(issued, line[at], line[0])
 
   line_is_behind(issued, line, at)
-  behind_depends(issued, line[at], line[0], Steps { count: at })
 }
 
 proof fn line_is_behind(issued: Staffing, line: [Size], at: Int) {
@@ -81,11 +80,6 @@ proof fn line_is_behind(issued: Staffing, line: [Size], at: Int) {
   decreases at
 
   if at > 0 { line_is_behind(issued, line, at - 1) }
-}
-
-proof fn behind_depends(issued: Staffing, who: Int, other: Int, steps: Steps) {
-  require is_behind(issued, who, other, steps.count)
-  claim depends_on(issued, who, other)
 }
 
 // A teacher who was never to move depends on nobody else.

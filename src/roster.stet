@@ -186,7 +186,6 @@ pub fn read_teachers(text: Str, posts: [Post]) -> List<Teacher> {
 
   var positions = Map<Text, Size>(), schools = Map<Text, Text>(), subjects = Map<Text, Text>()
   for position, post in posts {
-    invariant every key, school in schools { unicode.name_key(school) == key }
     invariant every key, at in positions {
       at < posts.size and unicode.name_key(posts[at].id) == key
     }
@@ -202,11 +201,6 @@ pub fn read_teachers(text: Str, posts: [Post]) -> List<Teacher> {
     invariant teachers.size == done
     invariant every at in 0..done { is_teacher_of(teachers[at], rows[at].1, posts) }
     invariant every teacher in teachers { ids.has(unicode.name_key(teacher.id)) }
-    invariant every a in 0..done {
-      every b in 0..a {
-        unicode.name_key(teachers[a].id) != unicode.name_key(teachers[b].id)
-      }
-    }
 
     id = required(line, "teacher", row.teacher)
     if not ids.add(unicode.name_key(id)) { fail mistake_at(line, "teacher {id} is listed twice") }

@@ -107,6 +107,8 @@ pub fn TransferList.withdraw(edit self, who: Size) -> List<Size> {
   spec issued = @comparison.winning_list()
   spec before = @standing
   cancelled = @standing.withdraw(who)
+
+  // Each move that was cancelled depended on this one.
   prove is_part_of(before, issued) and is_part_of(@standing, issued)
   prove every other in cancelled { not stays(before, other) }
   prove every at in 1..cancelled.size { takes_post_of(issued, cancelled[at], cancelled[at - 1]) }
@@ -114,12 +116,14 @@ pub fn TransferList.withdraw(edit self, who: Size) -> List<Size> {
     dependence.line_depends(issued, cancelled, at)
   }
 
+  // No move that depended on it is left.
   prove every other in 0..issued.places.size {
     if depends_on(issued, other, who) { stays(@standing, other) }
   } by {
     dependence.dependents_stay(@standing, issued, other, who)
   }
 
+  // Earlier withdrawals keep what they cancelled, and this one is the cause of the rest.
   prove every other in 0..issued.places.size {
     first_cause(issued, @withdrawn + [who], other)
       == if first_cause(issued, @withdrawn, other) is some(earlier) {

@@ -34,8 +34,6 @@ pub fn shorten_groups(round: Round, take places: List<Size>) -> List<Size> {
 
   use_idle_vacancies(round, edit places)
   for group in groups.find_groups(round.own_posts(), places) {
-    invariant has_same_jobs(round, old places, places)
-
     split_at_repeats(round, group.teachers, edit places)
   }
 
@@ -50,10 +48,6 @@ fn use_idle_vacancies(round: Round, edit places: List<Size>) {
   filled = Set.of(places)
   var idle = Map<Job, List<Size>>()
   for place in 0..round.posts.size {
-    invariant every job, vacancies in idle {
-      every vacancy in vacancies { has_job(round, vacancy, job) }
-    }
-
     if not held.has(place) and not filled.has(place) {
       idle.get_or_insert(job_of(round, place), []).push(place)
     }
@@ -63,8 +57,6 @@ fn use_idle_vacancies(round: Round, edit places: List<Size>) {
     invariant every job, vacancies in idle {
       every vacancy in vacancies { has_job(round, vacancy, job) }
     }
-
-    invariant has_same_jobs(round, old places, places)
 
     if places[who] == teacher.own_post or not held.has(places[who]) { continue }
     edit vacancies = idle.get(job_of(round, places[who])) else continue
@@ -82,8 +74,6 @@ fn split_at_repeats(round: Round, group: [Size], edit places: List<Size>) {
     invariant every job, teacher in going_to {
       teacher < places.size and has_job(round, places[teacher], job)
     }
-
-    invariant has_same_jobs(round, old places, places)
 
     job = job_of(round, places[who])
     earlier = going_to.get(job) else {
