@@ -24,7 +24,7 @@
 - Ids, schools, subjects and column names match whatever their case and the spaces around them. A subject also matches whatever the spaces between its words. A school or a subject is printed as it's first typed in the sheet of posts.
 - A sheet is refused for a repeated id, a post with two holders, an unknown post, or a wish that's repeated, unknown or for the teacher's own school. A wish for a school with no suitable post just isn't granted.
 - A teacher may move to a post in another of their subjects. Nobody changes posts within their own school.
-- Where a school has several posts in one subject, the new method chooses among them to shorten groups: no group has two moves to the same school and subject.
+- Where a school has several posts in one subject, the new method chooses among them to shorten groups: no group has two moves to the same school and subject, and nobody waits for a colleague while such a post stays vacant throughout.
 - Groups are numbered by their most senior teachers, and keep their numbers after withdrawals. A cancelled move stays in its group, marked with who withdrew.
 - A withdrawal can't be undone, and a post that it frees isn't offered to anyone else. One by a teacher who has no move, or no longer has one, succeeds and changes nothing.
 - `issue` never replaces a file, since that could erase withdrawals.

@@ -58,16 +58,38 @@ for their post. The check is proved to accept exactly those lists, for a roster 
 rules before anyone moves. "Qualified" means what the Python module said when the list was issued.
 
 **Proved.**
-- A withdrawal keeps those three rules, and leaves that teacher in their own post. It cancels every
-  move that depended on theirs, and changes no other.
+- **The check is about the real roster.** Each row of the sheets is one post or one teacher, who has
+  the post and the wishes that the row names. Ranking neither adds nor drops a teacher, and each keeps
+  their own post and wishes. The old module's answers are applied to the teachers that they were about.
+- Each school and each subject has one spelling among the posts, and no two teachers have the same id.
 - A new list starts as the old method's if that grants more requests, and otherwise as the new method's.
+- **Withdrawals.** A list is always the one that was issued, less exactly the moves that depend on a
+  teacher who withdrew. Each cancelled move is put down to the first withdrawal that it depended on. The
+  three rules above still hold.
+- **Saving.** A list reads back as it was saved, with its withdrawals. `issue` saves the list that it
+  worked out. `withdraw` saves the list that it read, with every earlier withdrawal and with the teacher
+  that it names staying. Neither prints its answer until the save has succeeded, and nothing else writes
+  a file.
+- **Groups.** Every move is in exactly one group, which is a whole circle or a whole chain, and no group
+  waits for another. Shortening the groups changes nobody's school or subject.
+
+**Where the proofs stop.**
+- They begin at a sheet's rows. Splitting a file into rows and a cell into wishes, reading a teacher's
+  subjects, and which spellings count as the same are only tested.
+- They end before the text that's printed, and at the standard library's calls that save a file.
+- They don't say that a fair roster is accepted, or that a command ends without a crash.
+- A saved list is checked against the roster that's in its file. An edit by hand that keeps the rules,
+  such as deleting a withdrawal or adding a wish, isn't noticed.
 
 **Only tested.**
-- The old module's rules, and reading the sheets.
+- The old module's eligibility, ranking and swaps. They're compared with models on drawn networks,
+  through the same calls that the command makes.
+- That fair sheets are accepted, that mistakes are refused, and that no move depends on how a post, a
+  school or a subject is typed.
 - That the search respects seniority and finds each teacher's best school. It's compared with trying
-  every arrangement, on 2,000 small networks.
-- That every move is in one group, that a group can move alone, and that the printed list is right.
-- Finding the teacher who withdraws, and saving lists and withdrawals, including through crashes, disk
-  faults and commands that run at once.
+  every arrangement on 2,000 small networks, and with a second model on 60 of up to 138 posts.
+- That groups are as short as NOTES.md says and in its order, and that the printed lines and counts are
+  right.
+- That a save survives crashes, disk faults and commands that run at once.
 
 NOTES.md has the open questions and the smaller rules.
