@@ -269,6 +269,29 @@ test "a group has one move to a school and subject, however that's typed" with s
   })
 }
 
+test "a school's vacancy goes to the senior, though its name was typed in two ways" with scenarios {
+  (usual, other) = each(
+    ("GHSS Kollam", "GHSS  Kollam"),
+    ("GHSS Kollam", "GHSS\u{a0}Kollam"),
+    ("GHSS Kollam", "GHSS Kollam\u{200b}"),
+    ("St. Mary's", "St. Mary\u{2019}s"),
+    // Kannur, with its last letter as one character or as three
+    ("കണ്ണൂ\u{d7c}", "കണ്ണൂ\u{d30}\u{d4d}\u{200d}"),
+  )
+
+  posts = "A1,A,Maths\nA2,A,Maths\nB1,{usual},Hindi\nB2,{other},Maths"
+  teachers = "T1,Latha,A1,Maths,2001-06-01,{usual}\nT2,Biju,A2,Maths,2011-06-01,{other}"
+  with_network(posts, teachers, () => {
+    expect teachers_with(run_command(show_list).stdout, "-> {usual} (B2)") == ["T1"]
+  })
+}
+
+test "a teacher can withdraw though their id was pasted with an invisible mark" with scenarios {
+  with_network("A1,A,Maths\nB1,B,Maths", "T1\u{200b},Latha,A1,Maths,2001-06-01,B", () => {
+    expect run_command(withdrawal("T1")).stdout.starts_with("This cancels 1 move.")
+  })
+}
+
 test "a list or a withdrawal is saved even if its output is lost" with scenarios {
   with_sample(() => {
     for command in [issue_list, "withdraw T05 --list list"] {
