@@ -314,13 +314,13 @@ test "commands at the same time act as if one came after the other" (rival: Riva
   with_issued_list(() => check_concurrent(withdrawal("T05"), rival.command, reads: [show_list]))
 }
 
-// Returns the words of the list that's issued, in lower case.
+// Returns the words of the list that's issued, in lower case and their usual forms.
 fn issued_words(network: Network, typing: Typing, list: Str) -> List<Text> {
   write_file("posts", networks.posts_sheet(network, typing))
   write_file("teachers", networks.teachers_sheet(network, typing))
   result = run_command("issue posts teachers --list {list}")
   expect result.exit_code == 0
-  unicode.name_key(result.stdout).words().map(word => copy word)
+  unicode.name_key(networks.without_lookalikes(result.stdout)).words().map(word => copy word)
 }
 
 test "how names are typed changes no move" (seed: u64, post_count: PostCount) with scenarios {

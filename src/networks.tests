@@ -10,7 +10,7 @@ pub data Network { posts: List<Post>, teachers: List<Teacher> }
 // A network's number of posts. With its four schools, that's enough for wishes to meet.
 pub type PostCount = Int where 0 <= it <= 40
 
-const schools: List<Text> = ["GHS Aluva", "Kochi", "Kollam", "കോട്ടയം"]
+const schools: List<Text> = ["GHS Aluva", "St. Mary's", "സെന്റ് പോൾസ്", "കോട്ടയം സെൻട്രൽ"]
 
 const subjects: List<Text> = [
   "Maths", "Physics", "Physical Science", "Natural Science", "Social Science",
@@ -78,28 +78,60 @@ fn Clerk.new(typing: Typing) -> Clerk {
   Clerk { rng: if typing is :careless(seed) { random.new(seed) } else { none } }
 }
 
-fn Clerk.name(edit self, name: Str) -> Text {
+// What a reader can't tell apart, or wouldn't: the usual way to type it, and another.
+const lookalikes: List<(Text, Text)> = [
+  (" ", "  "),
+  (" ", "\u{a0}"),
+  ("'", "\u{2019}"),
+  ("\u{d28}\u{d4d}\u{d31}", "\u{d28}\u{d4d}\u{200d}\u{d31}"),
+  ("\u{d28}\u{d4d}\u{d31}", "\u{d7b}\u{d4d}\u{d31}"),
+  ("\u{d7b}", "\u{d28}\u{d4d}\u{200d}"),
+  ("\u{d7d}", "\u{d32}\u{d4d}\u{200d}"),
+  ("\u{d7e}", "\u{d33}\u{d4d}\u{200d}"),
+]
+
+const invisible_marks: List<Text> = ["\u{ad}", "\u{200b}", "\u{200c}", "\u{200e}", "\u{2060}"]
+
+// Puts back the usual form of each lookalike.
+pub fn without_lookalikes(typed: Str) -> Text {
+  var text = copy typed
+  for mark in invisible_marks { text = text.replace(mark, "") }
+  for (usual, other) in lookalikes { text = text.replace(other, usual) }
+  text
+}
+
+// Sometimes leaves an invisible mark at one end, as pasting does.
+fn Clerk.paste(edit self, name: Str) -> Text {
   edit rng = @rng else return name
-  match rng.below(5) {
-    0 => name.upper_ascii()
-    1 => name.lower_ascii()
-    2 => " {name}\u{a0}"
-    3 => unicode.nfd(name)
+  mark = one_of(edit rng, invisible_marks)
+  match rng.below(6) {
+    0 => "{mark}{name}"
+    1 => "{name}{mark}"
     else => name
   }
 }
 
-fn Clerk.subject(edit self, subject: Str) -> Text {
-  edit rng = @rng else return subject
-  spaced = subject.replace(" ", " ".repeat(1 + rng.below(2)))
-  @name(spaced)
+fn Clerk.name(edit self, name: Str) -> Text {
+  var typed = @paste(name)
+  edit rng = @rng else return name
+  for (usual, other) in lookalikes {
+    if rng.below(3) == 0 { typed = typed.replace(usual, other) }
+  }
+
+  match rng.below(5) {
+    0 => typed.upper_ascii()
+    1 => typed.lower_ascii()
+    2 => " {typed}\u{a0}"
+    3 => unicode.nfd(typed)
+    else => typed
+  }
 }
 
 pub fn posts_sheet(network: Network, typing: Typing) -> Text {
   var clerk = Clerk(typing)
   var sheet = "{clerk.name("post")},{clerk.name("school")},{clerk.name("subject")}\n"
   for post in network.posts {
-    sheet.add("{clerk.name(post.id)},{clerk.name(post.school)},{clerk.subject(post.subject)}\n")
+    sheet.add("{clerk.name(post.id)},{clerk.name(post.school)},{clerk.name(post.subject)}\n")
   }
 
   sheet
@@ -110,9 +142,11 @@ pub fn teachers_sheet(network: Network, typing: Typing) -> Text {
   var sheet = "teacher,name,post,subjects,joined,{clerk.name("wishes")}\n"
   for teacher in network.teachers {
     post = clerk.name(network.posts[teacher.post].id)
-    degrees = teacher.subjects.map(subject => clerk.subject(subject)).join(";")
+    degrees = teacher.subjects.map(subject => clerk.name(subject)).join(";")
     wishes = teacher.wishes.map(school => clerk.name(school)).join(";")
-    sheet.add("{teacher.id},{teacher.name},{post},{degrees},{teacher.joined},{wishes}\n")
+    sheet.add(
+      "{clerk.paste(teacher.id)},{teacher.name},{post},{degrees},{teacher.joined},{wishes}\n"
+    )
   }
 
   sheet
