@@ -19,9 +19,10 @@
 ## Other rules
 - A request is one teacher with at least one wish. It's granted if they move to any school that they listed.
 - A teacher is eligible for a post in one of their subjects. Physics or Chemistry also covers Physical Science, Botany or Zoology covers Natural Science, and History, Geography, Economics or Political Science covers Social Science.
-- The earlier joining date is senior. A tie goes to the id that sorts first as text, as it's typed, so T10 is before T2, and both are before t1.
+- The earlier joining date is senior. A tie goes to the id that sorts first as text, in the case that it's typed in, so T10 is before T2, and both are before t1.
 - The old module takes teachers by seniority, and swaps each with the most senior willing colleague at their best school that has one.
-- Ids, schools, subjects and column names match whatever their case and the spaces around them. A subject also matches whatever the spaces between its words. A school or a subject is printed as it's first typed in the sheet of posts.
+- Ids, schools, subjects and column names match whatever their case, the spaces around them, how many spaces are between their words, and any invisible marks. So do straight and curly apostrophes, and the old and new encodings of Malayalam's chillus and of ന്റ.
+- A school or a subject is printed as it's first typed in the sheet of posts. A subject or a teacher's id loses any extra spaces and invisible marks.
 - A sheet is refused for a repeated id, a post with two holders, an unknown post, or a wish that's repeated, unknown or for the teacher's own school. A wish for a school with no suitable post just isn't granted.
 - A teacher may move to a post in another of their subjects. Nobody changes posts within their own school.
 - Where a school has several posts in one subject, the new method chooses among them to shorten groups: no group has two moves to the same school and subject, and nobody waits for a colleague while such a post stays vacant throughout.

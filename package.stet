@@ -5,5 +5,6 @@ limits src/main.stet
   may read args
   may edit $--list
   only src/main may use files
+  only src/names may use unicode.name_key
 
 foreign src/old_module sandboxed

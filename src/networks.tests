@@ -83,20 +83,20 @@ const lookalikes: List<(Text, Text)> = [
   (" ", "  "),
   (" ", "\u{a0}"),
   ("'", "\u{2019}"),
-  ("\u{d28}\u{d4d}\u{d31}", "\u{d28}\u{d4d}\u{200d}\u{d31}"),
   ("\u{d28}\u{d4d}\u{d31}", "\u{d7b}\u{d4d}\u{d31}"),
   ("\u{d7b}", "\u{d28}\u{d4d}\u{200d}"),
   ("\u{d7d}", "\u{d32}\u{d4d}\u{200d}"),
   ("\u{d7e}", "\u{d33}\u{d4d}\u{200d}"),
+  ("\u{d28}\u{d4d}\u{d31}", "\u{d28}\u{d4d}\u{200d}\u{d31}"),
 ]
 
 const invisible_marks: List<Text> = ["\u{ad}", "\u{200b}", "\u{200c}", "\u{200e}", "\u{2060}"]
 
-// Puts back the usual form of each lookalike.
+// Puts back the usual form of each lookalike, in reverse, since one may be typed over another.
 pub fn without_lookalikes(typed: Str) -> Text {
   var text = copy typed
   for mark in invisible_marks { text = text.replace(mark, "") }
-  for (usual, other) in lookalikes { text = text.replace(other, usual) }
+  for (usual, other) in reverse lookalikes { text = text.replace(other, usual) }
   text
 }
 

@@ -2,6 +2,7 @@
 import csv
 import time
 import unicode
+import ./names
 
 // Every post at a school has the same spelling of its name, and so does every wish for it.
 // A subject has one spelling too, so other modules can compare both as plain text.
@@ -39,7 +40,7 @@ fn read_rows<Row: csv.Csv + Owned>(text: Str) -> List<(Int, Row)> {
   var rows = List<(Int, Row)>()
   {
     var reader = csv.named_reader(text, ',')
-    reader.rename_columns(name => unicode.name_key(name))
+    reader.rename_columns(name => names.key(name))
     for column in csv.column_names<Row>() {
       if not reader.names.has(column) { fail Mistake { message: "there's no {column} column" } }
     }
@@ -63,21 +64,18 @@ fn required(line: Int, column: Str, cell: Str) -> Text {
   claim if succeeds { result == unicode.trim(cell) }
 
   text = unicode.trim(cell)
-  if text.is_empty() { fail mistake_at(line, "the {column} is blank") }
+  if names.plain(text).is_empty() { fail mistake_at(line, "the {column} is blank") }
   text
 }
 
 fn split_list(cell: Str) -> List<Text> {
-  cell.split(';').map(item => copy unicode.trim(item)).filter(item => not item.is_empty())
+  cell.split(';').map(item => names.plain(item)).filter(item => not item.is_empty())
 }
-
-// The old module also ignores how many spaces are between a subject's words.
-fn subject_key(subject: Str) -> Text { unicode.name_key(unicode.words(subject).join(" ")) }
 
 spec fn is_post_of(post: Post, row: PostRow) -> Bool {
   post.id == unicode.trim(row.post)
-    and unicode.name_key(post.school) == unicode.name_key(unicode.trim(row.school))
-    and subject_key(post.subject) == subject_key(unicode.trim(row.subject))
+    and names.key(post.school) == names.key(unicode.trim(row.school))
+    and names.key(post.subject) == names.key(names.plain(unicode.trim(row.subject)))
 }
 
 pub fn read_posts(text: Str) -> List<Post> {
@@ -94,8 +92,8 @@ pub fn read_posts(text: Str) -> List<Post> {
   claim if succeeds {
     every a in result {
       every b in result {
-        (a.school == b.school) == (unicode.name_key(a.school) == unicode.name_key(b.school))
-          and (a.subject == b.subject) == (subject_key(a.subject) == subject_key(b.subject))
+        (a.school == b.school) == (names.key(a.school) == names.key(b.school))
+          and (a.subject == b.subject) == (names.key(a.subject) == names.key(b.subject))
       }
     }
   }
@@ -104,25 +102,26 @@ pub fn read_posts(text: Str) -> List<Post> {
   var schools = Map<Text, Text>(), subjects = Map<Text, Text>()  // the first spelling of each
   rows = read_rows<PostRow>(text)
   for done, (line, row) in rows {
-    invariant every key, school in schools { unicode.name_key(school) == key }
-    invariant every key, subject in subjects { subject_key(subject) == key }
-    invariant every post in posts { schools.get(unicode.name_key(post.school)) == post.school }
-    invariant every post in posts { subjects.get(subject_key(post.subject)) == post.subject }
+    invariant every key, school in schools { names.key(school) == key }
+    invariant every key, subject in subjects { names.key(subject) == key }
+    invariant every post in posts { schools.get(names.key(post.school)) == post.school }
+    invariant every post in posts { subjects.get(names.key(post.subject)) == post.subject }
     invariant posts.size == done and every at in 0..done { is_post_of(posts[at], rows[at].1) }
 
     id = required(line, "post", row.post)
-    if not ids.add(unicode.name_key(id)) { fail mistake_at(line, "post {id} is listed twice") }
+    if not ids.add(names.key(id)) { fail mistake_at(line, "post {id} is listed twice") }
 
     school = required(line, "school", row.school)
     if school.has(';') {
       fail mistake_at(line, "a school's name can't have a semicolon, which separates wishes")
     }
 
-    subject = required(line, "subject", row.subject)
+    // The old module knows subjects only by their plain names.
+    subject = names.plain(required(line, "subject", row.subject))
     posts.push(Post {
       id,
-      school: schools.get_or_insert(unicode.name_key(school), school),
-      subject: subjects.get_or_insert(subject_key(subject), subject),
+      school: schools.get_or_insert(names.key(school), school),
+      subject: subjects.get_or_insert(names.key(subject), subject),
     })
   }
 
@@ -132,11 +131,11 @@ pub fn read_posts(text: Str) -> List<Post> {
 // The wishes are the schools that were typed, in the same order.
 spec fn are_wishes_of(wishes: [Text], typed: [Text]) -> Bool {
   wishes.size == typed.size
-    and every at in 0..wishes.size { unicode.name_key(wishes[at]) == unicode.name_key(typed[at]) }
+    and every at in 0..wishes.size { names.key(wishes[at]) == names.key(typed[at]) }
 }
 
 fn read_wishes(line: Int, cell: Str, own_school: Str, schools: Map<Text, Text>) -> List<Text> {
-  proved require every key, school in schools { unicode.name_key(school) == key }
+  proved require every key, school in schools { names.key(school) == key }
 
   claim if succeeds { are_wishes_of(result, split_list(cell)) }
 
@@ -145,8 +144,8 @@ fn read_wishes(line: Int, cell: Str, own_school: Str, schools: Map<Text, Text>) 
   for done, wish in typed {
     invariant are_wishes_of(wishes.keys(), typed[..done])
 
-    school = schools.get(unicode.name_key(wish))
-      else fail mistake_at(line, "there's no school named {wish}")
+    school =
+      schools.get(names.key(wish)) else fail mistake_at(line, "there's no school named {wish}")
     if school == own_school {
       fail mistake_at(line, "{school} is this teacher's own school")
     }
@@ -158,10 +157,10 @@ fn read_wishes(line: Int, cell: Str, own_school: Str, schools: Map<Text, Text>) 
 }
 
 spec fn is_teacher_of(teacher: Teacher, row: TeacherRow, posts: [Post]) -> Bool {
-  teacher.id == unicode.trim(row.teacher)
+  teacher.id == names.plain(unicode.trim(row.teacher))
     and teacher.joined == row.joined
     and teacher.post < posts.size
-    and unicode.name_key(posts[teacher.post].id) == unicode.name_key(unicode.trim(row.post))
+    and names.key(posts[teacher.post].id) == names.key(unicode.trim(row.post))
     and are_wishes_of(teacher.wishes, split_list(row.wishes))
 }
 
@@ -178,21 +177,17 @@ pub fn read_teachers(text: Str, posts: [Post]) -> List<Teacher> {
   // An id names one teacher, so one can't be mistaken for another.
   claim if succeeds {
     every a in 0..result.size {
-      every b in 0..a {
-        unicode.name_key(result[a].id) != unicode.name_key(result[b].id)
-      }
+      every b in 0..a { names.key(result[a].id) != names.key(result[b].id) }
     }
   }
 
   var positions = Map<Text, Size>(), schools = Map<Text, Text>(), subjects = Map<Text, Text>()
   for position, post in posts {
-    invariant every key, at in positions {
-      at < posts.size and unicode.name_key(posts[at].id) == key
-    }
+    invariant every key, at in positions { at < posts.size and names.key(posts[at].id) == key }
 
-    positions[unicode.name_key(post.id)] = position
-    schools[unicode.name_key(post.school)] = post.school
-    subjects[subject_key(post.subject)] = post.subject
+    positions[names.key(post.id)] = position
+    schools[names.key(post.school)] = post.school
+    subjects[names.key(post.subject)] = post.subject
   }
 
   var teachers = List<Teacher>(), ids = Set<Text>(), holders = Map<Size, Text>()
@@ -200,12 +195,13 @@ pub fn read_teachers(text: Str, posts: [Post]) -> List<Teacher> {
   for done, (line, row) in rows {
     invariant teachers.size == done
     invariant every at in 0..done { is_teacher_of(teachers[at], rows[at].1, posts) }
-    invariant every teacher in teachers { ids.has(unicode.name_key(teacher.id)) }
+    invariant every teacher in teachers { ids.has(names.key(teacher.id)) }
 
-    id = required(line, "teacher", row.teacher)
-    if not ids.add(unicode.name_key(id)) { fail mistake_at(line, "teacher {id} is listed twice") }
+    // An id settles a tie in seniority, which an invisible mark mustn't change.
+    id = names.plain(required(line, "teacher", row.teacher))
+    if not ids.add(names.key(id)) { fail mistake_at(line, "teacher {id} is listed twice") }
 
-    post = positions.get(unicode.name_key(required(line, "post", row.post)))
+    post = positions.get(names.key(required(line, "post", row.post)))
       else fail mistake_at(line, "there's no post {row.post}")
     if holders.get(post) is some(holder) {
       fail mistake_at(line, "post {row.post} is already held by {holder}")
@@ -219,7 +215,7 @@ pub fn read_teachers(text: Str, posts: [Post]) -> List<Teacher> {
       id,
       name: required(line, "name", row.name),
       post,
-      subjects: split_list(row.subjects).map(typed => subjects.get(subject_key(typed)) else typed),
+      subjects: split_list(row.subjects).map(typed => subjects.get(names.key(typed)) else typed),
       joined: row.joined,
       wishes: read_wishes(line, row.wishes, posts[post].school, schools),
     })

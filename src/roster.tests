@@ -61,6 +61,7 @@ test "a missing column is refused, even with no rows" {
 test "mistakes in the posts" {
   expect posts_mistake("K1,Kochi,Maths\nk1,Aluva,Maths") == "line 3: post k1 is listed twice"
   expect posts_mistake("K1,,Maths") == "line 2: the school is blank"
+  expect posts_mistake("K1,\u{200b},Maths") == "line 2: the school is blank"
   expect posts_mistake("K1,Kochi,") == "line 2: the subject is blank"
   expect posts_mistake("K1,Kochi;Aluva,Maths").contains("semicolon")
   expect posts_mistake("K1,Kochi")

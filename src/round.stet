@@ -1,5 +1,5 @@
 // One round of transfers: the roster, with the old module's eligibility and ranking applied.
-import unicode
+import ./names
 import ./old_module { OldModule, Swap }
 import ./roster { Mistake, Post, Teacher }
 
@@ -23,9 +23,7 @@ pub fn Round.request_count(self) -> Int {
   @teachers.count(teacher => not teacher.wishes.is_empty())
 }
 
-pub spec fn has_id(teacher: Member, id: Str) -> Bool {
-  unicode.name_key(teacher.id) == unicode.name_key(id)
-}
+pub spec fn has_id(teacher: Member, id: Str) -> Bool { names.key(teacher.id) == names.key(id) }
 
 pub fn Round.find_teacher(self, id: Str) -> Size? {
   claim match result {
@@ -33,8 +31,10 @@ pub fn Round.find_teacher(self, id: Str) -> Size? {
     none => every teacher in @teachers { not has_id(teacher, id) }
   }
 
-  key = unicode.name_key(id)
-  @teachers.find_where(teacher => unicode.name_key(teacher.id) == key)
+  // An exact id comes first, since a list that an earlier version issued may have two with one key.
+  key = names.key(id)
+  @teachers.find_where(teacher => teacher.id == id)
+    else @teachers.find_where(teacher => names.key(teacher.id) == key)
 }
 
 // The round has the sheets' posts and teachers. Nobody is added, left out or given another's

@@ -1,5 +1,6 @@
 // These tests call the real Python, except where they set its answer.
 import ./networks { Network, PostCount, random_network }
+import ./samples { round_of }
 
 fn consult(rows: Str) -> (Round, List<Size>) {
   posts = roster.read_posts("""
@@ -54,4 +55,9 @@ test "a fair roster is accepted, seniors first" (seed: u64, post_count: PostCoun
   (round, _) = consult_old_module(posts, teachers)
   ranked = teachers.sorted_by(teacher => (teacher.joined, teacher.id[..]))
   expect round.teachers.map(member => member.id) == ranked.map(teacher => teacher.id)
+}
+
+test "ids that an earlier version told apart still name their own teachers" {
+  round = round_of("A\u{200b} A", "A\u{200b}> A>")
+  expect round.find_teacher("tA\u{200b}") == 0 and round.find_teacher("tA") == 1
 }
