@@ -156,6 +156,22 @@ test "a list that was edited to break a rule is refused" with scenarios {
   })
 }
 
+test "a file that's cut off inside a letter is a mistake, whichever command reads it"
+    with scenarios {
+  with_sample(() => {
+    write_file("cut", "ലത".bytes[..4])
+    command = each(
+      "show --list cut",
+      "withdraw T01 --list cut",
+      "compare cut teachers",
+      "issue posts cut --list list",
+    )
+
+    result = run_command(command)
+    expect result.exit_code == 1 and result.stderr.contains("UTF-8")
+  })
+}
+
 test "whatever fails, a list is issued whole or not at all" with scenarios {
   with_sample(() => check_all_or_nothing(issue_list, reads: [show_list]))
 }
