@@ -253,6 +253,28 @@ test "whatever fails, a withdrawal is saved whole or not at all" with scenarios 
   with_issued_list(() => check_all_or_nothing(withdrawal("T05"), reads: [show_list]))
 }
 
+table Reading | file: Str  | command: Str {
+  posts       | "posts"    | "compare posts teachers"
+  teachers    | "teachers" | "compare posts teachers"
+  show        | "list"     | "show --list list"
+  withdraw    | "list"     | "withdraw T05 --list list"
+}
+
+test "a damaged file is used or is refused as a mistake" (reading: Reading, at: u16, byte: u8)
+    with scenarios {
+  with_issued_list(() => {
+    var contents = (read_file(reading.file) else panic("it was just written")).into_bytes()
+    contents[Int(at) % contents.size] = byte
+    write_file(reading.file, contents)
+
+    result = run_command(reading.command)
+    is_refused = not result.stderr.is_empty()
+    expect result.exit_code == if is_refused { 1 } else { 0 }
+    expect result.stdout.is_empty() == is_refused
+    expect is_refused or contents.utf8() is not none
+  })
+}
+
 fn with_network(posts: Str, teachers: Str, scene: fn()) {
   with_sample(() => {
     write_file("posts", "post,school,subject\n{posts}")
