@@ -38,7 +38,8 @@ claim never uses files except [files.read, io.save_new, io.update]
 claim never uses io.update except [withdraw]
 
 fn file_failure(error: io.Error) -> Failure {
-  Failure { cause: :file, message: "{error.unquoted()}" }
+  cause: Cause = if error.reason is :not_utf8 { :input } else { :file }
+  Failure { cause, message: "{error.unquoted()}" }
 }
 
 fn read_text(file: cli.File) -> Text {
