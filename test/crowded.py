@@ -6,6 +6,7 @@ busy machine passes too.
 Takes the number of posts.
 """
 
+import itertools
 import os
 import random
 import resource
@@ -26,13 +27,30 @@ def anywhere(school, schools):
     return rng.sample(range(schools), rng.randrange(6))
 
 
-def seconds_to_compare(wishes_from, school_size=20):
+def nearby(school, schools):
+    return [(school + step) % schools for step in rng.sample(range(-20, 21), rng.randrange(6))]
+
+
+def popular_towns(school, schools):
+    """Most of these wishes can't be granted, so most searches fail."""
+    town = int(schools * rng.random() ** 2)
+    return [(town + step) % schools for step in rng.sample(range(30), rng.randrange(11))]
+
+
+def toward_the_city(school, schools):
+    """One half of the network asks for both halves, and the other only for itself."""
+    return rng.sample(range(schools // 2 if school < schools // 2 else schools), rng.randrange(6))
+
+
+def seconds_to_compare(wishes_from, school_size=20, vacant_share=0):
     with open("posts.csv", "w") as posts, open("teachers.csv", "w") as teachers:
         print("post,school,subject", file=posts)
         print("teacher,name,post,subjects,joined,wishes", file=teachers)
         for number in range(POSTS):
             school = number // school_size
             print(f"P{number},S{school},Primary", file=posts)
+            if rng.random() < vacant_share:
+                continue
             joined = f"{rng.randrange(1992, 2026)}-06-{rng.randrange(1, 29):02}"
             wishes = ";".join(f"S{wish}" for wish in wishes_from(school, POSTS // school_size) if wish != school)
             print(f"T{number},Teacher {number},P{number},Primary,{joined},{wishes}", file=teachers)
@@ -43,6 +61,13 @@ def seconds_to_compare(wishes_from, school_size=20):
 
 
 reading = seconds_to_compare(nowhere)
-seconds = seconds_to_compare(anywhere)
-print(f"{seconds:.1f} s, against {reading:.1f} s with no wishes")
-assert seconds < MOST_TIMES_SLOWER * reading
+print(f"no wishes: {reading:.1f} s")
+too_slow = 0
+for wishes_from, (school_size, vacant_share) in itertools.product(
+    [anywhere, nearby, popular_towns, toward_the_city], [(20, 0), (4, 0), (20, 0.005)]
+):
+    seconds = seconds_to_compare(wishes_from, school_size, vacant_share)
+    print(f"{wishes_from.__name__}, schools of {school_size}, {vacant_share:.1%} vacant: {seconds:.1f} s")
+    too_slow += seconds > MOST_TIMES_SLOWER * reading
+
+assert not too_slow, f"{too_slow} networks took over {MOST_TIMES_SLOWER} times as long as with no wishes"
