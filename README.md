@@ -48,8 +48,7 @@ The exit code is 1 for a mistake in a sheet, a list or a teacher's id, and 2 for
 or a file that can't be read or written. It's 3 if a method's answer can't be used. It's 4 if the
 output was lost, and then the list or the withdrawal has still been saved.
 
-A made-up network of 20,000 teachers takes about a second, and one of 200,000 about 25. One subject
-with no vacancies is far slower: 9 seconds for 20,000, and over three minutes for 100,000.
+A made-up network of 20,000 teachers takes about a second, and one of 200,000 takes 10 to 20.
 
 ## What's proved, checked and tested
 **Checked on every run.** Both methods' lists, and any list that's read from a file, are refused unless
@@ -87,7 +86,8 @@ rules before anyone moves. "Qualified" means what the Python module said when th
 - That fair sheets are accepted, that mistakes are refused, and that no move depends on how a post, a
   school or a subject is typed.
 - That the search respects seniority and finds each teacher's best school. It's compared with trying
-  every arrangement on 2,000 small networks, and with a second model on 60 of up to 138 posts.
+  every arrangement on 2,000 small networks, and with a second model on 360 of up to 138 posts. Its
+  time is limited on twelve shapes of network, each with 40,000 posts in one subject.
 - That groups are as short as NOTES.md says and in its order, and that the printed lines and counts are
   right.
 - That a save survives crashes, disk faults and commands that run at once.

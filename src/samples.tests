@@ -32,14 +32,19 @@ fn subject_of(id: Str) -> Text {
 }
 
 // Makes a round with few schools and subjects, so that wishes often meet.
-pub fn random_round(seed: u64, post_count: Size, school_count: Size = 4) -> Round {
+pub fn random_round(
+  seed: u64,
+  post_count: Size,
+  school_count: Size = 4,
+  has_vacancies: Bool = true,
+) -> Round {
   var rng = random.new(seed), posts = List<Text>(), teachers = List<Text>()
-  schools = "ABCDEFGHIJKL".first_bytes(school_count).char_list()
+  schools = "ABCDEFGHIJKLMNOPQRSTUVWXYZ".first_bytes(school_count).char_list()
   for number in 0..post_count {
     school = schools[rng.below(schools.size)]
     id = "{school}{number}{if rng.below(4) == 0 { "h" } else { "" }}"
     posts.push(id)
-    if rng.below(6) == 0 { continue }
+    if rng.below(6) == 0 and has_vacancies { continue }
 
     var others = schools.filter(other => other != school)
     rng.shuffle(edit others)

@@ -100,24 +100,35 @@ fn make_room(
   false
 }
 
+fn expect_best_schools(round: Round) {
+  places = follow_wishes(round)
+  all_posts = List.filled_by(round.posts.size, place => Size(place))
+  var options = List.filled_by(
+    places.size,
+    who => all_posts.filter(place => choice_of(round, who, place) is not none),
+  )
+  for who, place in places {
+    granted = choice_of(round, who, place) else panic("the search's answer is unsafe")
+    acceptable = options[who]
+    options[who] =
+      acceptable.filter(other => choice_of(round, who, other) is some(choice) and choice < granted)
+    expect not can_place_all(options)
+    options[who] = acceptable.filter(other => choice_of(round, who, other) == granted)
+  }
+}
+
 test "in a larger round, any better school would make a senior do worse" {
   for seed in 0..60 {
-    round = random_round(u64(seed), 20 + 2 * seed, 12)
-    places = follow_wishes(round)
-    all_posts = List.filled_by(round.posts.size, place => Size(place))
-    var options = List.filled_by(
-      places.size,
-      who => all_posts.filter(place => choice_of(round, who, place) is not none),
+    expect_best_schools(random_round(u64(seed), 20 + 2 * seed, 12))
+  }
+}
+
+// Searches often fail here, so these rounds are divided into many regions.
+test "with no vacancies, any better school would make a senior do worse" {
+  for seed in 0..300 {
+    expect_best_schools(
+      random_round(u64(seed), 30 + seed % 40, 8 + seed % 19, has_vacancies: false)
     )
-    for who, place in places {
-      granted = choice_of(round, who, place) else panic("the search's answer is unsafe")
-      acceptable = options[who]
-      options[who] = acceptable.filter(
-        other => choice_of(round, who, other) is some(choice) and choice < granted
-      )
-      expect not can_place_all(options)
-      options[who] = acceptable.filter(other => choice_of(round, who, other) == granted)
-    }
   }
 }
 
@@ -135,4 +146,9 @@ test "a circle is found however long it is" {
   }
 
   expect follow_wishes(round) == List.filled_by(size, who => (who + 1) % size)
+}
+
+test "a teacher who ends up staying has their own post, and not a colleague's" {
+  expect placed("A1 A2 B", "A2>B A1> B>") == "A2 A1 B"
+  expect placed("A1 A2 B", "A2>B B>") == "A2 B"
 }
