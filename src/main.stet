@@ -35,7 +35,11 @@ type Failure { cause: Cause, message: Text }
 
 // A file is only ever written as a new list, which replaces nothing, or to record a withdrawal.
 claim never uses files except [files.read, io.save_new, io.update]
+claim never uses io.save_new except [issue]
 claim never uses io.update except [withdraw]
+
+// `run` claims that this call comes after the save, so there must be no other way to print.
+claim never uses Stdout except [io.write_stdout, cli.read, cli.report]
 
 fn file_failure(error: io.Error) -> Failure {
   cause: Cause = if error.reason is :not_utf8 { :input } else { :file }
