@@ -6,6 +6,13 @@
 3. **Does seniority come before the number of requests granted?** Yes, as the command "keeps ranking". A senior teacher gets their best possible school even if two juniors then miss out. That's how the old list can grant more.
 4. **What if a teacher isn't qualified for the post that they hold today?** The roster is refused, since no list could promise a qualified teacher in that post.
 5. **What are the old module's rules?** The spec names them without giving them, so those in legacy/teacher_swaps.py are our own. Check them against the network's rules before real use.
+6. **Should a vacancy have to be declared?** Today a post is vacant if no row holds it. So if a teacher's row is missing, as in a sheet that was cut short, their post can be given to somebody else without warning. A `vacant` column in the sheet of posts would catch that, but the office would have to keep it.
+7. **Is there an official list of schools and subjects?** Today any name in the sheet of posts is one. So a post at "GHSS Kolam" is at a school of its own, and wishes for GHSS Kollam miss it. A teacher's misspelled second subject also counts for nothing. With a list, both could be refused.
+8. **Which joining dates are possible?** Today any from the year 1 to 9999 is. So 0201 for 2001 makes a teacher the most senior, and 2091 the most junior. We could refuse dates in the future, or before a year that you choose.
+9. **Is a seniority tie settled fairly?** Many teachers join on the same day, and the tie goes by id as text, so T10 is before T2. It could go by the id's number, or by a date of birth.
+10. **Should circles have a largest size?** Today they have none. In a made-up network of 20,000 in one subject, a typical teacher's circle had about 40, so if 1% withdrew, a third of all moves would be cancelled. A limit would lessen that, but grant fewer requests.
+11. **Must a saved list resist editing?** Today whoever can write the file can delete a withdrawal or add a wish unnoticed, and a copy or a hard link doesn't get later withdrawals. A checksum would catch slips, and only a signature would catch fraud.
+12. **Should a teacher take a vacancy in their other subject, rather than wait for a colleague?** Today they may wait, and so lose the move if that colleague withdraws. Only posts in the same subject are exchanged to shorten groups.
 
 ## Rules that must always hold
 1. I'm never moved to a school that I didn't request. If I'm not moved, I keep my own post.
@@ -23,7 +30,7 @@
 - The old module takes teachers by seniority, and swaps each with the most senior willing colleague at their best school that has one.
 - Ids, schools, subjects and column names match whatever their case, the spaces around them, how many spaces are between their words, and any invisible marks. So do straight and curly apostrophes, and the old and new encodings of Malayalam's chillus and of ന്റ.
 - A school or a subject is printed as it's first typed in the sheet of posts. A subject or a teacher's id loses any extra spaces and invisible marks.
-- A sheet is refused for a repeated id, a post with two holders, an unknown post, or a wish that's repeated, unknown or for the teacher's own school. A wish for a school with no suitable post just isn't granted.
+- A sheet is refused for a repeated id or column name (even of a column that isn't used), a post with two holders, an unknown post, or a wish that's repeated, unknown or for the teacher's own school. A wish for a school with no suitable post just isn't granted.
 - A teacher may move to a post in another of their subjects. Nobody changes posts within their own school.
 - Where a school has several posts in one subject, the new method chooses among them to shorten groups: no group has two moves to the same school and subject, and nobody waits for a colleague while such a post stays vacant throughout.
 - Groups are numbered by their most senior teachers, and keep their numbers after withdrawals. A cancelled move stays in its group, marked with who withdrew.

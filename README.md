@@ -60,7 +60,8 @@ rules before anyone moves. "Qualified" means what the Python module said when th
 - **The check is about the real roster.** Each row of the sheets is one post or one teacher, who has
   the post and the wishes that the row names. Ranking neither adds nor drops a teacher, and each keeps
   their own post and wishes. The old module's answers are applied to the teachers that they were about.
-- Each school and each subject has one spelling among the posts, and no two teachers have the same id.
+- Spellings that count as the same are one school or one subject among the posts, and no two teachers
+  have the same id. A misspelled name counts as a different one.
 - A new list starts as the old method's if that grants more requests, and otherwise as the new method's.
 - **Withdrawals.** A list is always the one that was issued, less exactly the moves that depend on a
   teacher who withdrew. Each cancelled move is put down to the first withdrawal that it depended on. The
@@ -75,6 +76,7 @@ rules before anyone moves. "Qualified" means what the Python module said when th
 **Where the proofs stop.**
 - They begin at a sheet's rows. Splitting a file into rows and a cell into wishes, reading a teacher's
   subjects, and which spellings count as the same are only tested.
+- They take the sheets to be complete. If a teacher's row is missing, their post can be given away.
 - They end before the text that's printed, and at the standard library's calls that save a file.
 - They don't say that a fair roster is accepted, or that a command ends without a crash.
 - A saved list is checked against the roster that's in its file. An edit by hand that keeps the rules,
