@@ -1,7 +1,7 @@
 // These tests run the real main and the real Python, on a simulated machine.
 import server/scenarios {
-  CommandResult, check_all_or_nothing, check_concurrent, read_file, run_command, start_command,
-  write_file,
+  CommandResult, check_all_or_nothing, check_concurrent, read_file, read_file_bytes, run_command,
+  start_command, write_file,
 }
 import unicode
 import ./networks { Network, PostCount, Typing, random_network }
@@ -365,5 +365,35 @@ test "how names are typed changes no move" (seed: u64, post_count: PostCount) wi
   network = random_network(seed, post_count)
   with_sample(() => {
     expect issued_words(network, :careless(seed), "one") == issued_words(network, :tidy, "other")
+  })
+}
+
+// An earlier version issued this from sheets that declared no vacancy, and whose joining years were
+// 0201 and 2091. Then T02 withdrew.
+const earlier_list: [u8] = embed "../test/data/list_with_undeclared_vacancy.json"
+
+test "a list that was issued earlier opens, whatever its vacancies and dates" with scenarios {
+  with_sample(() => {
+    write_file("list", earlier_list)
+    expect run_command(show_list).stdout == """
+      2 requests
+      Method                    Granted  First choices
+      Direct swaps (old)              0              0
+      Circles and chains (new)        2              2
+      The new list stands.
+      After withdrawals: 1 granted, 1 cancelled.
+
+      Group 1: a chain of 2, ending at a vacant post
+        T02  Biju Thomas  stays at GHSS Kottayam (KTM-1)  CANCELLED: T02 withdrew
+        T01  Latha Nair   GHSS Kollam (KLM-1)             -> GHSS Thrissur (TSR-1)  Maths  choice 1
+
+      """
+    expect run_command(withdrawal("T01")).stdout == """
+      This cancels 1 move.
+        T01  Latha Nair  stays at GHSS Kollam (KLM-1)  CANCELLED: T01 withdrew
+      After withdrawals: 0 granted, 2 cancelled.
+
+      """
+    expect read_file_bytes("list") == earlier_list.replace(`"withdrawn":[0]`, `"withdrawn":[0,1]`)
   })
 }
