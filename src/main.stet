@@ -57,13 +57,13 @@ fn mistake_in(file: cli.File, message: Str) -> Failure {
 fn run_both_methods(posts_file: cli.File, teachers_file: cli.File) -> Comparison {
   // The round that's checked is the one in these two files.
   claim before roster.read_posts(text) { last read_text(posts_file) returned text }
-  claim before roster.read_teachers(text, posts) {
-    last read_text(teachers_file) returned text and roster.read_posts(_) returned posts
+  claim before roster.read_teachers(text, post_sheet) {
+    last read_text(teachers_file) returned text and roster.read_posts(_) returned post_sheet
   }
 
   claim if succeeds {
-    any roster.read_teachers(_, posts) returned teachers {
-      is_of_sheets(result.swaps.round, posts, teachers)
+    any roster.read_teachers(_, post_sheet) returned teachers {
+      is_of_sheets(result.swaps.round, post_sheet.posts, teachers)
     }
   }
 
@@ -80,13 +80,13 @@ fn run_both_methods(posts_file: cli.File, teachers_file: cli.File) -> Comparison
     }
   }
 
-  posts = roster.read_posts(read_text(posts_file)) catch Mistake(e) {
+  post_sheet = roster.read_posts(read_text(posts_file)) catch Mistake(e) {
     fail mistake_in(posts_file, e.message)
   }
 
   {
-    teachers = roster.read_teachers(read_text(teachers_file), posts)
-    (this_round, swapped) = round.consult_old_module(posts, teachers)
+    teachers = roster.read_teachers(read_text(teachers_file), post_sheet)
+    (this_round, swapped) = round.consult_old_module(post_sheet.posts, teachers)
     Comparison.checked(this_round, swapped, search.follow_wishes(this_round))
   } catch e {
     fail match e {

@@ -9,11 +9,20 @@ import ./old_module { OldModule, Swap }
 
 const sample_posts: [u8] = embed "../sample/posts.csv"
 const sample_teachers: [u8] = embed "../sample/teachers.csv"
+const posts_header = "post,school,subject,vacant\n"
 const header = "teacher,name,post,subjects,joined,wishes\n"
 
 fn with_sample(scene: fn()) {
   files = [("posts", sample_posts), ("teachers", sample_teachers)]
   scenarios.run(main, autostart: false, files: files, scene)
+}
+
+fn with_sheets(posts: Str, teachers: Str, scene: fn()) {
+  with_sample(() => {
+    write_file("posts", "{posts_header}{posts}")
+    write_file("teachers", "{header}{teachers}")
+    scene()
+  })
 }
 
 fn refusal(exit_code: Int, message: Str) -> CommandResult {
@@ -43,9 +52,15 @@ const two_swaps = """
   T4,Ravi,WYD-1,Maths,2004-06-01,GHSS Kollam
   """
 
+const two_swaps_posts = """
+  KLM-1,GHSS Kollam,Maths,
+  KTM-1,GHSS Kottayam,Maths,
+  TSR-1,GHSS Thrissur,Maths,
+  WYD-1,GHS Kalpetta,Maths,
+  """
+
 test "the old list stands if it grants more" with scenarios {
-  with_sample(() => {
-    write_file("teachers", "{header}{two_swaps}")
+  with_sheets(two_swaps_posts, two_swaps, () => {
     expect run_command("compare posts teachers").stdout == """
       4 requests
       Method                    Granted  First choices
@@ -118,8 +133,7 @@ test "a list is issued in groups, and outlives changes to the sheets" with scena
 }
 
 test "the old list is the one that's issued if it grants more" with scenarios {
-  with_sample(() => {
-    write_file("teachers", "{header}{two_swaps}")
+  with_sheets(two_swaps_posts, two_swaps, () => {
     printed = run_command(issue_list).stdout
     expect printed.ends_with("""
       Group 1: a swap
@@ -178,8 +192,9 @@ test "whatever fails, a list is issued whole or not at all" with scenarios {
 
 test "of two lists that are issued to one file at once, only one is" with scenarios {
   with_sample(() => {
+    write_file("other_posts", "{posts_header}{two_swaps_posts}")
     write_file("others", "{header}{two_swaps}")
-    check_concurrent(issue_list, "issue posts others --list list", reads: [show_list])
+    check_concurrent(issue_list, "issue other_posts others --list list", reads: [show_list])
   })
 }
 
@@ -216,8 +231,7 @@ fn teachers_with(printed: Str, words: Str) -> List<Text> {
 }
 
 test "a withdrawal from the old list cancels both halves of a swap" with scenarios {
-  with_sample(() => {
-    write_file("teachers", "{header}{two_swaps}")
+  with_sheets(two_swaps_posts, two_swaps, () => {
     _ = run_command(issue_list)
     expect teachers_with(run_command(withdrawal("T4")).stdout, "CANCELLED") == ["T4", "T1"]
     expect teachers_with(run_command(show_list).stdout, "->") == ["T2", "T3"]
@@ -276,9 +290,7 @@ test "a damaged file is used or is refused as a mistake" (reading: Reading, at: 
 }
 
 fn with_network(posts: Str, teachers: Str, scene: fn()) {
-  with_sample(() => {
-    write_file("posts", "post,school,subject\n{posts}")
-    write_file("teachers", "{header}{teachers}")
+  with_sheets(posts, teachers, () => {
     expect run_command(issue_list).exit_code == 0
     scene()
   })
@@ -286,7 +298,7 @@ fn with_network(posts: Str, teachers: Str, scene: fn()) {
 
 test "a vacancy is used however its subject is typed, so the move outlives a withdrawal"
     with scenarios {
-  posts = "A1,A,Maths\nB1,B,Maths\nB2,B,{each("Maths", "MATHS")}\nC1,C,Maths"
+  posts = "A1,A,Maths,\nB1,B,Maths,\nB2,B,{each("Maths", "MATHS")},yes\nC1,C,Maths,yes"
   teachers = "T1,Latha,A1,Maths,2005-06-01,B\nT2,Biju,B1,Maths,2001-06-01,C"
   with_network(posts, teachers, () => {
     expect teachers_with(run_command(withdrawal("T2")).stdout, "CANCELLED") == ["T2"]
@@ -295,7 +307,7 @@ test "a vacancy is used however its subject is typed, so the move outlives a wit
 }
 
 test "a group has one move to a school and subject, however that's typed" with scenarios {
-  posts = "A1,A,Maths\nA2,A,Maths\nB1,B,Maths\nB2,B,{each("Maths", "MATHS")}"
+  posts = "A1,A,Maths,\nA2,A,Maths,\nB1,B,Maths,yes\nB2,B,{each("Maths", "MATHS")},"
   teachers = """
     T1,Latha,A1,Maths,2001-06-01,B
     T2,Biju,B2,Maths,2002-06-01,A
@@ -317,7 +329,7 @@ test "a school's vacancy goes to the senior, though its name was typed in two wa
     ("കണ്ണൂ\u{d7c}", "കണ്ണൂ\u{d30}\u{d4d}\u{200d}"),
   )
 
-  posts = "A1,A,Maths\nA2,A,Maths\nB1,{usual},Hindi\nB2,{other},Maths"
+  posts = "A1,A,Maths,\nA2,A,Maths,\nB1,{usual},Hindi,yes\nB2,{other},Maths,yes"
   teachers = "T1,Latha,A1,Maths,2001-06-01,{usual}\nT2,Biju,A2,Maths,2011-06-01,{other}"
   with_network(posts, teachers, () => {
     expect teachers_with(run_command(show_list).stdout, "-> {usual} (B2)") == ["T1"]
@@ -325,7 +337,7 @@ test "a school's vacancy goes to the senior, though its name was typed in two wa
 }
 
 test "a teacher can withdraw though their id was pasted with an invisible mark" with scenarios {
-  with_network("A1,A,Maths\nB1,B,Maths", "T1\u{200b},Latha,A1,Maths,2001-06-01,B", () => {
+  with_network("A1,A,Maths,\nB1,B,Maths,yes", "T1\u{200b},Latha,A1,Maths,2001-06-01,B", () => {
     expect run_command(withdrawal("T1")).stdout.starts_with("This cancels 1 move.")
   })
 }

@@ -7,6 +7,12 @@ import ./roster { Post, Teacher }
 // Every name in it has its usual spelling.
 pub data Network { posts: List<Post>, teachers: List<Teacher> }
 
+pub fn Network.vacant(self) -> Set<Size> {
+  var vacant = Set.of(List.filled_by(@posts.size, at => Size(at)))
+  for teacher in @teachers { _ = vacant.swap_remove(teacher.post) }
+  vacant
+}
+
 // A network's number of posts. With its four schools, that's enough for wishes to meet.
 pub type PostCount = Int where 0 <= it <= 40
 
@@ -127,11 +133,15 @@ fn Clerk.name(edit self, name: Str) -> Text {
   }
 }
 
+fn Clerk.row(edit self, cells: [Text]) -> Text { cells.map(cell => @name(cell)).join(",") + "\n" }
+
 pub fn posts_sheet(network: Network, typing: Typing) -> Text {
   var clerk = Clerk(typing)
-  var sheet = "{clerk.name("post")},{clerk.name("school")},{clerk.name("subject")}\n"
-  for post in network.posts {
-    sheet.add("{clerk.name(post.id)},{clerk.name(post.school)},{clerk.name(post.subject)}\n")
+  var sheet = clerk.row(["post", "school", "subject", "vacant"])
+  vacant = network.vacant()
+  for at, post in network.posts {
+    declared = if vacant.has(at) { "yes" } else if at % 2 == 0 { "no" } else { "" }
+    sheet.add(clerk.row([post.id, post.school, post.subject, declared]))
   }
 
   sheet

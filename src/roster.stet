@@ -8,6 +8,9 @@ import ./names
 // A subject has one spelling too, so other modules can compare both as plain text.
 pub data Post { id: Text, school: Text, subject: Text }
 
+// The posts, and the positions of those that the office declared vacant.
+pub data PostSheet { posts: List<Post>, vacant: Set<Size> }
+
 pub data Teacher {
   id: Text,
   name: Text,
@@ -28,7 +31,7 @@ data TeacherRow {
   wishes: Text,
 }
 
-data PostRow { post: Text, school: Text, subject: Text }
+data PostRow { post: Text, school: Text, subject: Text, vacant: Text = "" }
 
 TeacherRow is csv.Csv
 PostRow is csv.Csv
@@ -36,18 +39,20 @@ PostRow is csv.Csv
 fn mistake_at(line: Int, message: Str) -> Mistake { Mistake { message: "line {line}: {message}" } }
 
 // Returns each row that has anything in it, with its line number.
-fn read_rows<Row: csv.Csv + Owned>(text: Str) -> List<(Int, Row)> {
+fn read_rows<Row: csv.Csv + Owned>(text: Str, optional_columns: [Str] = []) -> List<(Int, Row)> {
   var rows = List<(Int, Row)>()
+  options = csv.RecordOptions { allow_missing: optional_columns, trim_cells: true }
   {
     var reader = csv.named_reader(text, ',')
     reader.rename_columns(name => names.key(name))
     for column in csv.column_names<Row>() {
+      if optional_columns.has(column) { continue }
       if not reader.names.has(column) { fail Mistake { message: "there's no {column} column" } }
     }
 
     while reader.next() {
       if reader.row.all(cell => cell.is_blank()) { continue }
-      rows.push((reader.line, reader.decode<Row>(csv.RecordOptions { trim_cells: true })))
+      rows.push((reader.line, reader.decode<Row>(options)))
     }
   } catch e {
     fail match e {
@@ -72,35 +77,44 @@ fn split_list(cell: Str) -> List<Text> {
   cell.split(';').map(item => names.plain(item)).filter(item => not item.is_empty())
 }
 
+fn read_vacant(line: Int, cell: Str) -> Bool {
+  match names.key(cell) {
+    "yes" => true
+    "no" | "" => false
+    else => fail mistake_at(line, "vacant has to be yes, no or blank, and not {cell}")
+  }
+}
+
 spec fn is_post_of(post: Post, row: PostRow) -> Bool {
   post.id == unicode.trim(row.post)
     and names.key(post.school) == names.key(unicode.trim(row.school))
     and names.key(post.subject) == names.key(names.plain(unicode.trim(row.subject)))
 }
 
-pub fn read_posts(text: Str) -> List<Post> {
-  // Each row is one post.
+pub fn read_posts(text: Str) -> PostSheet {
+  // Each row is one post, which is declared vacant just if the row says yes.
   claim if succeeds {
-    any read_rows<PostRow>(sheet) returned rows {
-      sheet == text
-        and result.size == rows.size
-        and every at in 0..rows.size { is_post_of(result[at], rows[at].1) }
+    any read_rows<PostRow>(sheet, _) returned rows {
+      sheet == text and result.posts.size == rows.size and every at in 0..rows.size {
+        is_post_of(result.posts[at], rows[at].1)
+          and result.vacant.has(at) == (names.key(rows[at].1.vacant) == "yes")
+      }
     }
   }
 
   // No school or subject is spelled in two ways.
   claim if succeeds {
-    every a in result {
-      every b in result {
+    every a in result.posts {
+      every b in result.posts {
         (a.school == b.school) == (names.key(a.school) == names.key(b.school))
           and (a.subject == b.subject) == (names.key(a.subject) == names.key(b.subject))
       }
     }
   }
 
-  var posts = List<Post>(), ids = Set<Text>()
+  var posts = List<Post>(), vacant = Set<Size>(), ids = Set<Text>()
   var schools = Map<Text, Text>(), subjects = Map<Text, Text>()  // the first spelling of each
-  rows = read_rows<PostRow>(text)
+  rows = read_rows<PostRow>(text, optional_columns: ["vacant"])
   for done, (line, row) in rows {
     invariant every key, school in schools { names.key(school) == key }
     invariant every key, subject in subjects { names.key(subject) == key }
@@ -123,9 +137,11 @@ pub fn read_posts(text: Str) -> List<Post> {
       school: schools.get_or_insert(names.key(school), school),
       subject: subjects.get_or_insert(names.key(subject), subject),
     })
+
+    if read_vacant(line, row.vacant) { _ = vacant.add(done) }
   }
 
-  posts
+  PostSheet { posts, vacant }
 }
 
 // The wishes are the schools that were typed, in the same order.
@@ -164,13 +180,13 @@ spec fn is_teacher_of(teacher: Teacher, row: TeacherRow, posts: [Post]) -> Bool 
     and are_wishes_of(teacher.wishes, split_list(row.wishes))
 }
 
-pub fn read_teachers(text: Str, posts: [Post]) -> List<Teacher> {
+pub fn read_teachers(text: Str, post_sheet: PostSheet) -> List<Teacher> {
   // Each row is one teacher, who has the post and the wishes that the row names.
   claim if succeeds {
-    any read_rows<TeacherRow>(sheet) returned rows {
+    any read_rows<TeacherRow>(sheet, _) returned rows {
       sheet == text
         and result.size == rows.size
-        and every at in 0..rows.size { is_teacher_of(result[at], rows[at].1, posts) }
+        and every at in 0..rows.size { is_teacher_of(result[at], rows[at].1, post_sheet.posts) }
     }
   }
 
@@ -181,6 +197,7 @@ pub fn read_teachers(text: Str, posts: [Post]) -> List<Teacher> {
     }
   }
 
+  posts = post_sheet.posts
   var positions = Map<Text, Size>(), schools = Map<Text, Text>(), subjects = Map<Text, Text>()
   for position, post in posts {
     invariant every key, at in positions { at < posts.size and names.key(posts[at].id) == key }

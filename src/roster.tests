@@ -14,10 +14,10 @@ fn teachers_mistake(rows: Str) -> Text {
 }
 
 test "a school has one spelling, however it's typed" {
-  posts = read_posts(posts_sheet)
-  expect posts.map(post => post.school) == ["Kochi", "Kochi", "Aluva"]
+  sheet = read_posts(posts_sheet)
+  expect sheet.posts.map(post => post.school) == ["Kochi", "Kochi", "Aluva"]
 
-  teachers = read_teachers("{header}T1, ലത ,a1,Maths; Hindi,2001-06-01, kochi ;\n", posts)
+  teachers = read_teachers("{header}T1, ലത ,a1,Maths; Hindi,2001-06-01, kochi ;\n", sheet)
   joined = time.Date.of(2001, 6, 1) else panic("that's a date")
   expect teachers == [
     Teacher {
@@ -39,23 +39,42 @@ test "a subject has one spelling, however it's typed" {
     ("\u{d15}\u{d4b}\u{d21}\u{d4d}", "\u{d15}\u{d47}\u{d3e}\u{d21}\u{d4d}"),
   )
 
-  posts = read_posts("post,school,subject\nK1,Kochi,{first}\nA1,Aluva,{other}\nA2,Aluva,Hindi")
-  expect posts.map(post => post.subject) == [first, first, "Hindi"]
+  sheet = read_posts("post,school,subject\nK1,Kochi,{first}\nA1,Aluva,{other}\nA2,Aluva,Hindi")
+  expect sheet.posts.map(post => post.subject) == [first, first, "Hindi"]
 
-  teachers = read_teachers("{header}T1,Latha,A1,{other};Urdu,2001-06-01,", posts)
+  teachers = read_teachers("{header}T1,Latha,A1,{other};Urdu,2001-06-01,", sheet)
   expect teachers[0].subjects == [first, "Urdu"]
 }
 
 test "a spreadsheet's export is read, with its extra columns and empty rows" {
   sheet = "\u{feff}Subject, School ,Note,POST\r\nMaths,\"GHS, Kochi\",,K1\r\n,,,\r\n"
-  expect read_posts(sheet) == [Post { id: "K1", school: "GHS, Kochi", subject: "Maths" }]
+  expect read_posts(sheet).posts == [Post { id: "K1", school: "GHS, Kochi", subject: "Maths" }]
+}
+
+test "a post is declared vacant by a yes, however that's typed" {
+  yes = each("yes", " YES ", "\u{a0}Yes\u{200b}")
+  no = each("no", " NO ", "", " ", "\u{200b}")
+  sheet = read_posts("post,school,subject, Vacant\nK1,Kochi,Maths,{no}\n,,,\nA1,Aluva,Maths,{yes}")
+  expect sheet.vacant.keys() == [1]
+}
+
+test "a sheet with no vacant column declares no vacancies" {
+  expect read_posts(posts_sheet).vacant.is_empty()
+}
+
+test "anything else in the vacant column is refused" {
+  typed = each("Maybe", "y", "true", "1", "y es", "yes;no")
+  expect read_posts(
+    "post,school,subject,vacant\nK1,Kochi,Maths,\nA1,Aluva,Maths,{typed}"
+  ) fails Mistake { message: "line 3: vacant has to be yes, no or blank, and not {typed}" }
 }
 
 test "a missing column is refused, even with no rows" {
   expect read_posts("") fails Mistake { message: "there's no post column" }
-  expect read_teachers("teacher,name,post,subjects,joined\n", []) fails Mistake {
-    message: "there's no wishes column",
-  }
+  expect read_teachers(
+    "teacher,name,post,subjects,joined\n",
+    read_posts(posts_sheet),
+  ) fails Mistake { message: "there's no wishes column" }
 }
 
 test "mistakes in the posts" {
@@ -91,7 +110,7 @@ test "a damaged sheet is read or refused, and never crashes the reader" (positio
 
 test "tidy sheets are read as they were written" (seed: u64, post_count: PostCount) {
   network = random_network(seed, post_count)
-  posts = read_posts(networks.posts_sheet(network, :tidy))
-  expect posts == network.posts
-  expect read_teachers(networks.teachers_sheet(network, :tidy), posts) == network.teachers
+  sheet = read_posts(networks.posts_sheet(network, :tidy))
+  expect sheet == PostSheet { posts: network.posts, vacant: network.vacant() }
+  expect read_teachers(networks.teachers_sheet(network, :tidy), sheet) == network.teachers
 }

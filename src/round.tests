@@ -3,14 +3,14 @@ import ./networks { Network, PostCount, random_network }
 import ./samples { round_of }
 
 fn consult(rows: Str) -> (Round, List<Size>) {
-  posts = roster.read_posts("""
+  sheet = roster.read_posts("""
     post,school,subject
     K,Kochi,Physical Science
     A,Aluva,Physical Science
     T,Thrissur,Physics
     """)
   header = "teacher,name,post,subjects,joined,wishes"
-  consult_old_module(posts, roster.read_teachers("{header}\n{rows}", posts))
+  consult_old_module(sheet.posts, roster.read_teachers("{header}\n{rows}", sheet))
 }
 
 const three = """

@@ -44,12 +44,13 @@ def toward_the_city(school, schools):
 
 def seconds_to_compare(wishes_from, school_size=20, vacant_share=0):
     with open("posts.csv", "w") as posts, open("teachers.csv", "w") as teachers:
-        print("post,school,subject", file=posts)
+        print("post,school,subject,vacant", file=posts)
         print("teacher,name,post,subjects,joined,wishes", file=teachers)
         for number in range(POSTS):
             school = number // school_size
-            print(f"P{number},S{school},Primary", file=posts)
-            if rng.random() < vacant_share:
+            is_vacant = rng.random() < vacant_share
+            print(f"P{number},S{school},Primary,{'yes' if is_vacant else 'no'}", file=posts)
+            if is_vacant:
                 continue
             joined = f"{rng.randrange(1992, 2026)}-06-{rng.randrange(1, 29):02}"
             wishes = ";".join(f"S{wish}" for wish in wishes_from(school, POSTS // school_size) if wish != school)

@@ -18,9 +18,10 @@ MOVE = re.compile(r"  (T\d+) .*\((P\d+)\) +-> .*\((P\d+)\)")
 rng = random.Random(1)
 schools = [f"School {number}" for number in range(int(sys.argv[1]) if sys.argv[1:] else 1000)]
 posts = {f"P{number}": (schools[number // 20], rng.choice(SUBJECTS)) for number in range(20 * len(schools))}
-own_post, subjects, wishes = {}, {}, {}
+own_post, subjects, wishes, vacant = {}, {}, {}, set()
 for post, (school, subject) in posts.items():
     if rng.random() < 0.03:
+        vacant.add(post)
         continue
     teacher = "T" + post[1:]
     own_post[teacher] = post
@@ -28,7 +29,9 @@ for post, (school, subject) in posts.items():
     wishes[teacher] = [wish for wish in rng.sample(schools, rng.randrange(6)) if wish != school]
 
 with open("posts.csv", "w", newline="") as file:
-    csv.writer(file).writerows([("post", "school", "subject"), *((id, *post) for id, post in posts.items())])
+    sheet = csv.writer(file)
+    sheet.writerow(["post", "school", "subject", "vacant"])
+    sheet.writerows((id, *post, "yes" if id in vacant else "") for id, post in posts.items())
 with open("teachers.csv", "w", newline="") as file:
     sheet = csv.writer(file)
     sheet.writerow(["teacher", "name", "post", "subjects", "joined", "wishes"])
@@ -47,14 +50,14 @@ def run(*words):
 
 def checked_groups(printed):
     """Returns each group's teachers, having checked that the group can safely move by itself."""
-    held, groups = set(own_post.values()), []
+    groups = []
     for section in printed.split("\nGroup ")[1:]:
         moves = MOVE.findall(section)
         left = {source for _, source, _ in moves}
         for teacher, source, target in moves:
             school, subject = posts[target]
             assert source == own_post[teacher] and school in wishes[teacher] and subject in subjects[teacher]
-            assert target in left or target not in held
+            assert target in left or target in vacant
         groups.append([teacher for teacher, _, _ in moves])
 
     moves = MOVE.findall(printed)
