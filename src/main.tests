@@ -409,3 +409,54 @@ test "a list that was issued earlier opens, whatever its vacancies and dates" wi
     expect read_file_bytes("list") == earlier_list.replace(`"withdrawn":[0]`, `"withdrawn":[0,1]`)
   })
 }
+
+const latha_and_biju = """
+  T01,Latha Nair,KLM-1,Maths,1999-06-01,GHSS Thrissur;GHSS Kottayam
+  T02,Biju Thomas,KTM-1,Maths,2004-06-02,GHSS Kollam
+
+  """
+
+const fathima = "T03,Fathima Beevi,TSR-1,Maths,2008-07-14,\n"
+
+fn expect_sheets_refused(message: Str) {
+  expect run_command("compare posts teachers") == refusal(1, message)
+  expect run_command(issue_list) == refusal(1, message)
+  expect read_file("list") is none
+}
+
+fn missing_teachers(posts: Str, ids: Str) -> Text {
+  "teachers: no teacher holds {posts} not marked vacant: {ids}. "
+    + "Add the teacher, or mark the post vacant in the sheet of posts"
+}
+
+test "a post isn't given away when its teacher's row is lost" with scenarios {
+  with_sample(() => {
+    write_file(
+      "posts",
+      """
+        post,school,subject
+        KLM-1,GHSS Kollam,Maths
+        TSR-1,GHSS Thrissur,Maths
+        KTM-1,GHSS Kottayam,Maths
+        """,
+    )
+    write_file("teachers", "{header}{latha_and_biju}")
+    expect_sheets_refused(missing_teachers("1 post that's", "TSR-1"))
+
+    write_file("teachers", "{header}{latha_and_biju}{fathima}")
+    expect run_command(issue_list) == CommandResult {
+      stdout: """
+        2 requests
+        Method                    Granted  First choices
+        Direct swaps (old)              2              1
+        Circles and chains (new)        2              1
+        The new list stands.
+
+        Group 1: a swap
+          T01  Latha Nair   GHSS Kollam (KLM-1)    -> GHSS Kottayam (KTM-1)  Maths  choice 2
+          T02  Biju Thomas  GHSS Kottayam (KTM-1)  -> GHSS Kollam (KLM-1)    Maths  choice 1
+
+        """,
+    }
+  })
+}
