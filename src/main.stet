@@ -8,6 +8,7 @@ import ./report
 import ./roster { Mistake }
 import ./round { WrongAnswer, has_id, is_of_sheets }
 import ./search
+import ./staffing { Staffing, fills_only_free_posts }
 import ./transfer_list { TransferList, is_file_of }
 
 // Arranges teacher transfers in circles and vacancy chains.
@@ -64,6 +65,16 @@ fn run_both_methods(posts_file: cli.File, teachers_file: cli.File) -> Comparison
   claim if succeeds {
     any roster.read_teachers(_, post_sheet) returned teachers {
       is_of_sheets(result.swaps.round, post_sheet.posts, teachers)
+    }
+  }
+
+  // No list for this round gives away an occupied post, whichever method made it and whoever
+  // withdraws.
+  claim if succeeds {
+    any roster.read_teachers(_, post_sheet) returned _ {
+      every list: Staffing {
+        if list.round == result.swaps.round { fills_only_free_posts(list, post_sheet.vacant) }
+      }
     }
   }
 

@@ -460,3 +460,28 @@ test "a post isn't given away when its teacher's row is lost" with scenarios {
     }
   })
 }
+
+test "sheets are accepted only if no teacher's row is lost" (
+  seed: u64,
+  post_count: PostCount,
+  lost_rows: Set<PostCount>,
+) with scenarios {
+  network = random_network(seed, post_count)
+  kept = network.teachers.filter(teacher => not lost_rows.has(teacher.post))
+  lost = network.teachers.map(teacher => teacher.post).filter(post => lost_rows.has(post)).sorted()
+  with_sample(() => {
+    write_file("posts", networks.posts_sheet(network, :tidy))
+    write_file(
+      "teachers",
+      networks.teachers_sheet(Network { ..network, teachers: kept }, :careless(seed)),
+    )
+    if lost.is_empty() {
+      expect run_command(issue_list).exit_code == 0
+    } else {
+      count = if lost.size == 1 { "1 post that's" } else { "{lost.size} posts that are" }
+      ids = lost.first_items(10).map(post => network.posts[post].id).join(", ")
+      more = if lost.size > 10 { " and {lost.size - 10} more" } else { "" }
+      expect_sheets_refused(missing_teachers(count, "{ids}{more}"))
+    }
+  })
+}

@@ -32,6 +32,17 @@ spec fn has_no_shared_post(places: [Size]) -> Bool {
   }
 }
 
+// Whoever moves goes to one of these vacant posts, or to one whose holder moves out.
+pub spec fn fills_only_free_posts(staffing: Staffing, vacant: Set<Size>) -> Bool {
+  every who, place in staffing.places {
+    place == staffing.round.teachers[who].own_post
+      or vacant.has(place)
+      or any holder in 0..staffing.places.size {
+        staffing.round.teachers[holder].own_post == place and staffing.places[holder] != place
+      }
+  }
+}
+
 fn passes_check(round: Round, places: [Size]) -> Bool {
   claim result == is_safe(round, places)
 
