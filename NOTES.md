@@ -6,7 +6,6 @@
 3. **Does seniority come before the number of requests granted?** Yes, as the command "keeps ranking". A senior teacher gets their best possible school even if two juniors then miss out. That's how the old list can grant more.
 4. **What if a teacher isn't qualified for the post that they hold today?** The roster is refused, since no list could promise a qualified teacher in that post.
 5. **What are the old module's rules?** The spec names them without giving them, so those in legacy/teacher_swaps.py are our own. Check them against the network's rules before real use.
-6. **Should a vacancy have to be declared?** Today a post is vacant if no row holds it. So if a teacher's row is missing, as in a sheet that was cut short, their post can be given to somebody else without warning. A `vacant` column in the sheet of posts would catch that, but the office would have to keep it.
 7. **Is there an official list of schools and subjects?** Today any name in the sheet of posts is one. So a post at "GHSS Kolam" is at a school of its own, and wishes for GHSS Kollam miss it. A teacher's misspelled second subject also counts for nothing. With a list, both could be refused.
 8. **Which joining dates are possible?** Today any from the year 1 to 9999 is. So 0201 for 2001 makes a teacher the most senior, and 2091 the most junior. We could refuse dates in the future, or before a year that you choose.
 9. **Is a seniority tie settled fairly?** Many teachers join on the same day, and the tie goes by id as text, so T10 is before T2. It could go by the id's number, or by a date of birth.
@@ -21,16 +20,18 @@
 4. The old list stands if it grants more requests, so the list that's issued never grants fewer than swaps would.
 5. In the new method, I miss a school only if there's no way to get me there without a senior teacher doing worse.
 6. A group can move without waiting for any other group, and every move is in exactly one group.
-7. An issued list, or a withdrawal that was confirmed, is never lost.
+7. An issued list, or a withdrawal that was confirmed, is never lost. A list that an earlier version issued reads as it did, with its withdrawals.
+8. In a new list, I'm only moved into a post that the office declared vacant, or whose holder moves out in that list.
 
 ## Other rules
 - A request is one teacher with at least one wish. It's granted if they move to any school that they listed.
 - A teacher is eligible for a post in one of their subjects. Physics or Chemistry also covers Physical Science, Botany or Zoology covers Natural Science, and History, Geography, Economics or Political Science covers Social Science.
 - The earlier joining date is senior. A tie goes to the id that sorts first as text, in the case that it's typed in, so T10 is before T2, and both are before t1.
 - The old module takes teachers by seniority, and swaps each with the most senior willing colleague at their best school that has one.
-- Ids, schools, subjects and column names match whatever their case, the spaces around them, how many spaces are between their words, and any invisible marks. So do straight and curly apostrophes, and the old and new encodings of Malayalam's chillus and of ന്റ.
+- Ids, schools, subjects, column names and the `vacant` column's yes and no match whatever their case, the spaces around them, how many spaces are between their words, and any invisible marks. So do straight and curly apostrophes, and the old and new encodings of Malayalam's chillus and of ന്റ.
 - A school or a subject is printed as it's first typed in the sheet of posts. A subject or a teacher's id loses any extra spaces and invisible marks.
 - A sheet is refused for a repeated id or column name (even of a column that isn't used), a post with two holders, an unknown post, or a wish that's repeated, unknown or for the teacher's own school. A wish for a school with no suitable post just isn't granted.
+- A mistake in a row, even an unqualified holder, is reported before any missing teacher. The message about missing teachers counts their posts, and names the first ten in the sheet's order.
 - A teacher may move to a post in another of their subjects. Nobody changes posts within their own school.
 - Where a school has several posts in one subject, the new method chooses among them to shorten groups: no group has two moves to the same school and subject, and nobody waits for a colleague while such a post stays vacant throughout.
 - Groups are numbered by their most senior teachers, and keep their numbers after withdrawals. A cancelled move stays in its group, marked with who withdrew.

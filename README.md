@@ -38,11 +38,12 @@ The two sheets are UTF-8 CSV files, and may have other columns too.
 
 | Sheet | Columns |
 |-|-|
-| Posts | `post` (an id), `school`, `subject` |
+| Posts | `post` (an id), `school`, `subject`, `vacant` (`yes`, `no`, or blank for no) |
 | Teachers | `teacher` (an id), `name`, `post` (held today), `subjects` (qualified in), `joined` (as in 2001-06-04), `wishes` (schools, first choice first) |
 
 Separate subjects and wishes with semicolons. List **every** teacher, with blank wishes for those who
-aren't asking to move, since a post that nobody holds counts as vacant.
+aren't asking to move. Each post has to be either held by a teacher or marked vacant, and the sheets are
+refused if it's neither or both. Without a `vacant` column, no post is vacant.
 
 The exit code is 1 for a mistake in a sheet, a list or a teacher's id, and 2 for a wrong command line
 or a file that can't be read or written. It's 3 if a method's answer can't be used. It's 4 if the
@@ -60,6 +61,9 @@ rules before anyone moves. "Qualified" means what the Python module said when th
 - **The check is about the real roster.** Each row of the sheets is one post or one teacher, who has
   the post and the wishes that the row names. Ranking neither adds nor drops a teacher, and each keeps
   their own post and wishes. The old module's answers are applied to the teachers that they were about.
+- **No occupied post is given away.** In a new list, before or after withdrawals, whoever moves goes to
+  a post whose row says that it's vacant, or whose holder moves out. No row holds a post that's marked
+  vacant.
 - Spellings that count as the same are one school or one subject among the posts, and no two teachers
   have the same id. A misspelled name counts as a different one.
 - A new list starts as the old method's if that grants more requests, and otherwise as the new method's.
@@ -76,7 +80,8 @@ rules before anyone moves. "Qualified" means what the Python module said when th
 **Where the proofs stop.**
 - They begin at a sheet's rows. Splitting a file into rows and a cell into wishes, reading a teacher's
   subjects, and which spellings count as the same are only tested.
-- They take the sheets to be complete. If a teacher's row is missing, their post can be given away.
+- They take the office's word for a vacancy. If a post is wrongly marked vacant and its teacher's row is
+  missing too, it can be given away.
 - They end before the text that's printed, and at the standard library's calls that save a file.
 - They don't say that a fair roster is accepted, or that a command ends without a crash.
 - A saved list is checked against the roster that's in its file. An edit by hand that keeps the rules,

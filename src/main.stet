@@ -98,6 +98,16 @@ fn run_both_methods(posts_file: cli.File, teachers_file: cli.File) -> Comparison
   {
     teachers = roster.read_teachers(read_text(teachers_file), post_sheet)
     (this_round, swapped) = round.consult_old_module(post_sheet.posts, teachers)
+
+    // This comes after the old module, which can find a mistake in a row. That may be the cause of
+    // a post with no holder, so it's reported first.
+    roster.check_complete(post_sheet, teachers)
+    prove every list: Staffing {
+      if list.round == this_round { fills_only_free_posts(list, post_sheet.vacant) }
+    } by {
+      staffing.gives_no_post_away(list, post_sheet, teachers)
+    }
+
     Comparison.checked(this_round, swapped, search.follow_wishes(this_round))
   } catch e {
     fail match e {

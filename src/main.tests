@@ -485,3 +485,70 @@ test "sheets are accepted only if no teacher's row is lost" (
     }
   })
 }
+
+const posts_with_a_vacancy = """
+  post,school,subject,Vacant
+  KLM-1,GHSS Kollam,Maths,No
+  TSR-1,GHSS Thrissur,Maths, YES\u{20}
+  KTM-1,GHSS Kottayam,Maths,
+  PKD-1,GHSS Palakkad,English,
+  """
+
+const vinod = "T04,Vinod Kumar,PKD-1,English,1950-01-01,\n"
+
+fn with_a_vacancy(teachers: Str, scene: fn()) {
+  with_sheets("", teachers, () => {
+    write_file("posts", posts_with_a_vacancy)
+    scene()
+  })
+}
+
+test "a post that's declared vacant is given out" with scenarios {
+  with_a_vacancy("{latha_and_biju}{vinod}", () => {
+    expect run_command(issue_list) == CommandResult {
+      stdout: """
+        2 requests
+        Method                    Granted  First choices
+        Direct swaps (old)              2              1
+        Circles and chains (new)        2              2
+        The new list stands.
+
+        Group 1: a chain of 2, ending at a vacant post
+          T02  Biju Thomas  GHSS Kottayam (KTM-1)  -> GHSS Kollam (KLM-1)    Maths  choice 1
+          T01  Latha Nair   GHSS Kollam (KLM-1)    -> GHSS Thrissur (TSR-1)  Maths  choice 1
+
+        """,
+    }
+  })
+}
+
+test "a missing teacher is noticed even if nobody wants their post" with scenarios {
+  with_a_vacancy(latha_and_biju, () => {
+    expect_sheets_refused(missing_teachers("1 post that's", "PKD-1"))
+  })
+}
+
+test "a post can't be both held and declared vacant" with scenarios {
+  with_a_vacancy("{latha_and_biju}{fathima}{vinod}", () => {
+    expect_sheets_refused("teachers: line 4: post TSR-1 is marked vacant, but T03 holds it")
+  })
+}
+
+test "a doubtful vacancy is refused" with scenarios {
+  with_a_vacancy("{latha_and_biju}{fathima}{vinod}", () => {
+    write_file("posts", posts_with_a_vacancy.replace(" YES ", "maybe"))
+    expect_sheets_refused("posts: line 3: vacant has to be yes, no or blank, and not maybe")
+  })
+}
+
+test "a mistake in a row is reported before a missing teacher" with scenarios {
+  (post, mistake) = each(
+    ("PKD-7", "line 3: there's no post PKD-7"),
+    ("KLM-1", "line 3: post KLM-1 is already held by T01"),
+    ("TSR-1", "line 3: post TSR-1 is marked vacant, but T04 holds it"),
+    ("KTM-1", "T04 holds post KTM-1, but isn't qualified for Maths"),
+  )
+
+  teachers = "T01,Latha Nair,KLM-1,Maths,1999-06-01,\n{vinod.replace("PKD-1", post)}"
+  with_a_vacancy(teachers, () => expect_sheets_refused("teachers: {mistake}"))
+}

@@ -121,6 +121,9 @@ pub fn read_posts(text: Str) -> PostSheet {
     invariant every post in posts { schools.get(names.key(post.school)) == post.school }
     invariant every post in posts { subjects.get(names.key(post.subject)) == post.subject }
     invariant posts.size == done and every at in 0..done { is_post_of(posts[at], rows[at].1) }
+    invariant every at: Size {
+      vacant.has(at) == (at < done and names.key(rows[at].1.vacant) == "yes")
+    }
 
     id = required(line, "post", row.post)
     if not ids.add(names.key(id)) { fail mistake_at(line, "post {id} is listed twice") }
@@ -190,6 +193,11 @@ pub fn read_teachers(text: Str, post_sheet: PostSheet) -> List<Teacher> {
     }
   }
 
+  // Nobody holds a post that was declared vacant.
+  claim if succeeds {
+    every teacher in result { not post_sheet.vacant.has(teacher.post) }
+  }
+
   // An id names one teacher, so one can't be mistaken for another.
   claim if succeeds {
     every a in 0..result.size {
@@ -224,6 +232,10 @@ pub fn read_teachers(text: Str, post_sheet: PostSheet) -> List<Teacher> {
       fail mistake_at(line, "post {row.post} is already held by {holder}")
     }
 
+    if post_sheet.vacant.has(post) {
+      fail mistake_at(line, "post {posts[post].id} is marked vacant, but {id} holds it")
+    }
+
     // Python's dates begin at the year 1.
     if not 1 <= row.joined.year <= 9999 { fail mistake_at(line, "{row.joined} isn't a real date") }
 
@@ -239,4 +251,36 @@ pub fn read_teachers(text: Str, post_sheet: PostSheet) -> List<Teacher> {
   }
 
   teachers
+}
+
+pub spec fn is_complete(post_sheet: PostSheet, teachers: [Teacher]) -> Bool {
+  every at in 0..post_sheet.posts.size {
+    post_sheet.vacant.has(at) or any teacher in teachers { teacher.post == at }
+  }
+}
+
+const max_posts_named = 10
+
+// A post that's neither held nor declared vacant may have a teacher whose row was lost.
+pub fn check_complete(post_sheet: PostSheet, teachers: [Teacher]) {
+  claim succeeds == is_complete(post_sheet, teachers)
+
+  held = Set.of(teachers.map(teacher => teacher.post))
+  var ids = List<Text>()
+  for at, post in post_sheet.posts {
+    if not held.has(at) and not post_sheet.vacant.has(at) { ids.push(post.id) }
+  }
+
+  if ids.is_empty() { return }
+
+  count = ids.size.with_noun("post that's", "posts that are")
+  var named = ids.first_items(max_posts_named).join(", ")
+  if ids.size > max_posts_named {
+    named.add(" and {(ids.size - max_posts_named).with_commas()} more")
+  }
+
+  fail Mistake {
+    message: "no teacher holds {count} not marked vacant: {named}. "
+      + "Add the teacher, or mark the post vacant in the sheet of posts",
+  }
 }

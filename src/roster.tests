@@ -102,6 +102,16 @@ test "mistakes in the teachers" {
   expect teachers_mistake("T1,Latha,K1,Maths,0000-01-01,") == "line 2: 0000-01-01 isn't a real date"
 }
 
+test "the first ten posts with no teacher are named, in the sheet's order" {
+  (size, ending) = each((10, "."), (11, " and 1 more."), (1234, " and 1,224 more."))
+  rows = List.filled_by(size, at => "P{size - at},Kochi,Maths\n")
+  first_ten = List.filled_by(10, at => "P{size - at}").join(", ")
+  expect check_complete(read_posts("post,school,subject\n{rows.join("")}"), []) fails Mistake {
+    message: "no teacher holds {size.with_commas()} posts that are not marked vacant: "
+      + "{first_ten}{ending} Add the teacher, or mark the post vacant in the sheet of posts",
+  }
+}
+
 test "a damaged sheet is read or refused, and never crashes the reader" (position: u8, byte: u8) {
   var sheet = copy "{header}T1,Latha,K1,Maths;Hindi,2001-06-01,Aluva\n".bytes
   sheet[Int(position) % sheet.size] = byte

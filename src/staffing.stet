@@ -1,6 +1,7 @@
 // Who is in which post after a round. Neither the old module nor the search is proved, so what they
 // propose has to pass a check to become a Staffing, and only a Staffing can be issued.
-import ./round { Member, Round }
+import ./roster { PostSheet, Teacher, is_complete }
+import ./round { Member, Round, is_of_sheets }
 
 pub type Staffing {
   pub readonly round: Round,
@@ -34,12 +35,43 @@ spec fn has_no_shared_post(places: [Size]) -> Bool {
 
 // Whoever moves goes to one of these vacant posts, or to one whose holder moves out.
 pub spec fn fills_only_free_posts(staffing: Staffing, vacant: Set<Size>) -> Bool {
-  every who, place in staffing.places {
-    place == staffing.round.teachers[who].own_post
-      or vacant.has(place)
-      or any holder in 0..staffing.places.size {
-        staffing.round.teachers[holder].own_post == place and staffing.places[holder] != place
-      }
+  every who in 0..staffing.places.size { takes_free_post(staffing, who, vacant) }
+}
+
+spec fn takes_free_post(staffing: Staffing, who: Int, vacant: Set<Size>) -> Bool {
+  place = staffing.places[who]
+  place == staffing.round.teachers[who].own_post
+    or vacant.has(place)
+    or any holder in 0..staffing.places.size {
+      staffing.round.teachers[holder].own_post == place and staffing.places[holder] != place
+    }
+}
+
+// Any post that isn't vacant has its holder in the round, and two teachers never share a post.
+pub proof fn gives_no_post_away(staffing: Staffing, post_sheet: PostSheet, teachers: [Teacher]) {
+  require is_of_sheets(staffing.round, post_sheet.posts, teachers),
+    is_complete(post_sheet, teachers)
+  claim fills_only_free_posts(staffing, post_sheet.vacant)
+
+  spec members = staffing.round.teachers
+  prove every teacher in teachers {
+    any member in members { member.own_post == teacher.post }
+  }
+
+  prove every at in 0..post_sheet.posts.size {
+    post_sheet.vacant.has(at) or any member in members { member.own_post == at }
+  }
+
+  prove every who in 0..staffing.places.size {
+    takes_free_post(staffing, who, post_sheet.vacant)
+  } by {
+    prove is_acceptable(staffing.round, members[who], staffing.places[who])
+    prove staffing.places[who] < post_sheet.posts.size
+    prove post_sheet.vacant.has(staffing.places[who])
+      or any holder in 0..members.size { members[holder].own_post == staffing.places[who] }
+    prove every holder in 0..members.size {
+      holder == who or staffing.places[holder] != staffing.places[who]
+    }
   }
 }
 
