@@ -1,8 +1,9 @@
 // These tests run the real main and the real Python, on a simulated machine.
 import server/scenarios {
-  CommandResult, check_all_or_nothing, check_concurrent, read_file, read_file_bytes, run_command,
-  start_command, write_file,
+  CommandResult, check_all_or_nothing, check_concurrent, checkpoint, move_clock, read_file,
+  read_file_bytes, run_command, start_command, write_file,
 }
+import time
 import unicode
 import ./networks { Network, PostCount, Typing, random_network }
 import ./old_module { OldModule, Swap }
@@ -551,4 +552,31 @@ test "a mistake in a row is reported before a missing teacher" with scenarios {
 
   teachers = "T01,Latha Nair,KLM-1,Maths,1999-06-01,\n{vinod.replace("PKD-1", post)}"
   with_a_vacancy(teachers, () => expect_sheets_refused("teachers: {mistake}"))
+}
+
+fn set_clock(utc: Str) {
+  moment = time.parse(utc) else panic("that's a time")
+  move_clock(Duration.from_ms(moment.ms() - checkpoint().at))
+}
+
+// Latha, who joined in 1999, and Biju want the same vacancy.
+fn with_biju_joining(date: Str, scene: fn()) {
+  posts = "KLM-1,GHSS Kollam,Maths,\nTSR-1,GHSS Thrissur,Maths,yes\nKTM-1,GHSS Kottayam,Maths,"
+  teachers = """
+    T01,Latha Nair,KLM-1,Maths,1999-06-01,GHSS Thrissur
+    T02,Biju Thomas,KTM-1,Maths,{date},GHSS Thrissur
+    """
+  with_sheets(posts, teachers, scene)
+}
+
+fn impossible_date(date: Str, this_year: Int) -> Text {
+  "teachers: line 3: the joining date {date} isn't in the years 1950 to {this_year}"
+}
+
+test "a mistyped year doesn't decide seniority" with scenarios {
+  date = each("0201-06-04", "2091-06-04")
+  with_biju_joining(date, () => {
+    set_clock("2027-01-07T12:00:00Z")
+    expect_sheets_refused(impossible_date(date, 2027))
+  })
 }
