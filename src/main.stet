@@ -2,10 +2,12 @@ import cli
 import glue
 import io
 import system
+import time
 import ./comparison { Comparison, Unsafe }
 import ./dependence { stays }
+import ./old_module { OldModule }
 import ./report
-import ./roster { Mistake }
+import ./roster { Mistake, Teacher }
 import ./round { WrongAnswer, has_id, is_of_sheets }
 import ./search
 import ./staffing { Staffing, fills_only_free_posts }
@@ -41,6 +43,19 @@ claim never uses io.update except [withdraw]
 
 // `run` claims that this call comes after the save, so there must be no other way to print.
 claim never uses Stdout except [io.write_stdout, cli.read, cli.report]
+
+// Nobody is ranked by an impossible joining date. The old module ranks them again to pair them.
+claim before OldModule.rank(_, teachers) {
+  last Clock.now() returned now and could_have_joined(teachers, now)
+}
+
+claim before OldModule.pair_swaps(_, teachers) {
+  last Clock.now() returned now and could_have_joined(teachers, now)
+}
+
+spec fn could_have_joined(teachers: [Teacher], now: Moment) -> Bool {
+  every teacher in teachers { 1950 <= teacher.joined.year <= time.date(now).year }
+}
 
 fn file_failure(error: io.Error) -> Failure {
   cause: Cause = if error.reason is :not_utf8 { :input } else { :file }

@@ -580,3 +580,20 @@ test "a mistyped year doesn't decide seniority" with scenarios {
     expect_sheets_refused(impossible_date(date, 2027))
   })
 }
+
+type ClockYear = Int where 2000 <= it <= 2100
+type TypedYear = Int where 1900 <= it <= 2150
+
+test "a joining date is used just if its year is possible" (this_year: ClockYear, year: TypedYear)
+    with scenarios {
+  date = "{year}-06-04"
+  with_biju_joining(date, () => {
+    set_clock("{this_year}-03-01T12:00:00Z")
+    if 1950 <= year <= this_year {
+      senior = if year < 1999 { "T02" } else { "T01" }
+      expect teachers_with(run_command(issue_list).stdout, "->") == [senior]
+    } else {
+      expect_sheets_refused(impossible_date(date, this_year))
+    }
+  })
+}
