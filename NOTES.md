@@ -7,7 +7,6 @@
 4. **What if a teacher isn't qualified for the post that they hold today?** The roster is refused, since no list could promise a qualified teacher in that post.
 5. **What are the old module's rules?** The spec names them without giving them, so those in legacy/teacher_swaps.py are our own. Check them against the network's rules before real use.
 7. **Is there an official list of schools and subjects?** Today any name in the sheet of posts is one. So a post at "GHSS Kolam" is at a school of its own, and wishes for GHSS Kollam miss it. A teacher's misspelled second subject also counts for nothing. With a list, both could be refused.
-8. **Which joining dates are possible?** Today any from the year 1 to 9999 is. So 0201 for 2001 makes a teacher the most senior, and 2091 the most junior. We could refuse dates in the future, or before a year that you choose.
 9. **Is a seniority tie settled fairly?** Many teachers join on the same day, and the tie goes by id as text, so T10 is before T2. It could go by the id's number, or by a date of birth.
 10. **Should circles have a largest size?** Today they have none. In a made-up network of 20,000 in one subject, a typical teacher's circle had about 40, so if 1% withdrew, a third of all moves would be cancelled. A limit would lessen that, but grant fewer requests.
 11. **Must a saved list resist editing?** Today whoever can write the file can delete a withdrawal or add a wish unnoticed, and a copy or a hard link doesn't get later withdrawals. A checksum would catch slips, and only a signature would catch fraud.
@@ -22,6 +21,7 @@
 6. A group can move without waiting for any other group, and every move is in exactly one group.
 7. An issued list, or a withdrawal that was confirmed, is never lost. A list that an earlier version issued reads as it did, with its withdrawals.
 8. In a new list, I'm only moved into a post that the office declared vacant, or whose holder moves out in that list.
+9. No teacher is ranked by a joining date whose year is before 1950, or after the current year in UTC. The clock decides nothing else.
 
 ## Other rules
 - A request is one teacher with at least one wish. It's granted if they move to any school that they listed.

@@ -45,6 +45,9 @@ Separate subjects and wishes with semicolons. List **every** teacher, with blank
 aren't asking to move. Each post has to be either held by a teacher or marked vacant, and the sheets are
 refused if it's neither or both. Without a `vacant` column, no post is vacant.
 
+A joining date is refused if its year is before 1950, or after the current year by the computer's clock,
+in UTC. A wrong date within those years isn't noticed, and counts for seniority.
+
 The exit code is 1 for a mistake in a sheet, a list or a teacher's id, and 2 for a wrong command line
 or a file that can't be read or written. It's 3 if a method's answer can't be used. It's 4 if the
 output was lost, and then the list or the withdrawal has still been saved.
@@ -64,6 +67,7 @@ rules before anyone moves. "Qualified" means what the Python module said when th
 - **No occupied post is given away.** In a new list, before or after withdrawals, whoever moves goes to
   a post whose row says that it's vacant, or whose holder moves out. No row holds a post that's marked
   vacant.
+- The old module is never asked to rank or pair a teacher whose joining year is outside those allowed.
 - Spellings that count as the same are one school or one subject among the posts, and no two teachers
   have the same id. A misspelled name counts as a different one.
 - A new list starts as the old method's if that grants more requests, and otherwise as the new method's.

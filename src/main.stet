@@ -73,12 +73,12 @@ fn mistake_in(file: cli.File, message: Str) -> Failure {
 fn run_both_methods(posts_file: cli.File, teachers_file: cli.File) -> Comparison {
   // The round that's checked is the one in these two files.
   claim before roster.read_posts(text) { last read_text(posts_file) returned text }
-  claim before roster.read_teachers(text, post_sheet) {
+  claim before roster.read_teachers(text, post_sheet, _) {
     last read_text(teachers_file) returned text and roster.read_posts(_) returned post_sheet
   }
 
   claim if succeeds {
-    any roster.read_teachers(_, post_sheet) returned teachers {
+    any roster.read_teachers(_, post_sheet, _) returned teachers {
       is_of_sheets(result.swaps.round, post_sheet.posts, teachers)
     }
   }
@@ -86,7 +86,7 @@ fn run_both_methods(posts_file: cli.File, teachers_file: cli.File) -> Comparison
   // No list for this round gives away an occupied post, whichever method made it and whoever
   // withdraws.
   claim if succeeds {
-    any roster.read_teachers(_, post_sheet) returned _ {
+    any roster.read_teachers(_, post_sheet, _) returned _ {
       every list: Staffing {
         if list.round == result.swaps.round { fills_only_free_posts(list, post_sheet.vacant) }
       }
@@ -111,7 +111,8 @@ fn run_both_methods(posts_file: cli.File, teachers_file: cli.File) -> Comparison
   }
 
   {
-    teachers = roster.read_teachers(read_text(teachers_file), post_sheet)
+    this_year = time.date(Clock.now()).year
+    teachers = roster.read_teachers(read_text(teachers_file), post_sheet, this_year)
     (this_round, swapped) = round.consult_old_module(post_sheet.posts, teachers)
 
     // This comes after the old module, which can find a mistake in a row. That may be the cause of

@@ -597,3 +597,35 @@ test "a joining date is used just if its year is possible" (this_year: ClockYear
     }
   })
 }
+
+test "the allowed years begin with 1950, and end with this one in UTC" with scenarios {
+  (now, date, is_allowed) = each(
+    ("2027-12-31T23:59:00Z", "1949-12-31", false),
+    ("2027-12-31T23:59:00Z", "1950-01-01", true),
+    ("2027-12-31T23:59:00Z", "2028-01-01", false),
+    ("2028-01-01T00:00:00Z", "2028-01-01", true),
+    ("2028-01-01T00:00:00Z", "2028-12-31", true),
+  )
+
+  with_biju_joining(date, () => {
+    set_clock(now)
+    if is_allowed {
+      expect run_command(issue_list).exit_code == 0
+    } else {
+      expect_sheets_refused(impossible_date(date, 2027))
+    }
+  })
+}
+
+test "the clock changes no list, and doesn't stop one from opening" with scenarios {
+  with_issued_list(() => {
+    expected = CommandResult { stdout: "{sample_comparison}{sample_groups}" }
+    set_clock("2090-01-01T00:00:00Z")
+    expect run_command("issue posts teachers --list later") == expected
+    expect read_file("later") == read_file("list")
+
+    set_clock("1980-01-01T00:00:00Z")  // before any of them joined
+    expect run_command(show_list) == expected
+    expect run_command(withdrawal("T05")).stdout.starts_with("This cancels 2 moves.")
+  })
+}

@@ -183,7 +183,9 @@ spec fn is_teacher_of(teacher: Teacher, row: TeacherRow, posts: [Post]) -> Bool 
     and are_wishes_of(teacher.wishes, split_list(row.wishes))
 }
 
-pub fn read_teachers(text: Str, post_sheet: PostSheet) -> List<Teacher> {
+const earliest_joining_year = 1950
+
+pub fn read_teachers(text: Str, post_sheet: PostSheet, this_year: time.Year) -> List<Teacher> {
   // Each row is one teacher, who has the post and the wishes that the row names.
   claim if succeeds {
     any read_rows<TeacherRow>(sheet, _) returned rows {
@@ -196,6 +198,10 @@ pub fn read_teachers(text: Str, post_sheet: PostSheet) -> List<Teacher> {
   // Nobody holds a post that was declared vacant.
   claim if succeeds {
     every teacher in result { not post_sheet.vacant.has(teacher.post) }
+  }
+
+  claim if succeeds {
+    every teacher in result { earliest_joining_year <= teacher.joined.year <= this_year }
   }
 
   // An id names one teacher, so one can't be mistaken for another.
@@ -236,8 +242,10 @@ pub fn read_teachers(text: Str, post_sheet: PostSheet) -> List<Teacher> {
       fail mistake_at(line, "post {posts[post].id} is marked vacant, but {id} holds it")
     }
 
-    // Python's dates begin at the year 1.
-    if not 1 <= row.joined.year <= 9999 { fail mistake_at(line, "{row.joined} isn't a real date") }
+    if not earliest_joining_year <= row.joined.year <= this_year {
+      years = "{earliest_joining_year} to {this_year}"
+      fail mistake_at(line, "the joining date {row.joined} isn't in the years {years}")
+    }
 
     holders[post] = id
     teachers.push(Teacher {

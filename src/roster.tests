@@ -2,6 +2,7 @@ import ./networks { PostCount, random_network }
 
 const posts_sheet = "post,school,subject\nK1,Kochi,Maths\nK2,KOCHI,Hindi\nA1,Aluva,Maths\n"
 const header = "teacher,name,post,subjects,joined,wishes\n"
+const this_year = 2027
 
 fn posts_mistake(rows: Str) -> Text {
   _ = read_posts("post,school,subject\n{rows}") catch e { return e.message }
@@ -9,7 +10,10 @@ fn posts_mistake(rows: Str) -> Text {
 }
 
 fn teachers_mistake(rows: Str) -> Text {
-  _ = read_teachers("{header}{rows}", read_posts(posts_sheet)) catch e { return e.message }
+  _ = read_teachers("{header}{rows}", read_posts(posts_sheet), this_year) catch e {
+    return e.message
+  }
+
   "none"
 }
 
@@ -17,7 +21,8 @@ test "a school has one spelling, however it's typed" {
   sheet = read_posts(posts_sheet)
   expect sheet.posts.map(post => post.school) == ["Kochi", "Kochi", "Aluva"]
 
-  teachers = read_teachers("{header}T1, ലത ,a1,Maths; Hindi,2001-06-01, kochi ;\n", sheet)
+  teachers =
+    read_teachers("{header}T1, ലത ,a1,Maths; Hindi,2001-06-01, kochi ;\n", sheet, this_year)
   joined = time.Date.of(2001, 6, 1) else panic("that's a date")
   expect teachers == [
     Teacher {
@@ -42,7 +47,7 @@ test "a subject has one spelling, however it's typed" {
   sheet = read_posts("post,school,subject\nK1,Kochi,{first}\nA1,Aluva,{other}\nA2,Aluva,Hindi")
   expect sheet.posts.map(post => post.subject) == [first, first, "Hindi"]
 
-  teachers = read_teachers("{header}T1,Latha,A1,{other};Urdu,2001-06-01,", sheet)
+  teachers = read_teachers("{header}T1,Latha,A1,{other};Urdu,2001-06-01,", sheet, this_year)
   expect teachers[0].subjects == [first, "Urdu"]
 }
 
@@ -74,6 +79,7 @@ test "a missing column is refused, even with no rows" {
   expect read_teachers(
     "teacher,name,post,subjects,joined\n",
     read_posts(posts_sheet),
+    this_year,
   ) fails Mistake { message: "there's no wishes column" }
 }
 
@@ -99,7 +105,8 @@ test "mistakes in the teachers" {
     == "line 3: post k1 is already held by T1"
   expect teachers_mistake("T1,Latha,K9,Maths,2001-06-01,") == "line 2: there's no post K9"
   expect teachers_mistake("T1,Latha,K1,Maths,2001-02-30,").contains("joined")
-  expect teachers_mistake("T1,Latha,K1,Maths,0000-01-01,") == "line 2: 0000-01-01 isn't a real date"
+  expect teachers_mistake("T1,Latha,K1,Maths,0000-01-01,")
+    == "line 2: the joining date 0000-01-01 isn't in the years 1950 to 2027"
 }
 
 test "the first ten posts with no teacher are named, in the sheet's order" {
@@ -115,12 +122,13 @@ test "the first ten posts with no teacher are named, in the sheet's order" {
 test "a damaged sheet is read or refused, and never crashes the reader" (position: u8, byte: u8) {
   var sheet = copy "{header}T1,Latha,K1,Maths;Hindi,2001-06-01,Aluva\n".bytes
   sheet[Int(position) % sheet.size] = byte
-  _ = read_teachers(sheet.utf8_lossy(), read_posts(posts_sheet)) catch Mistake(_) {}
+  _ = read_teachers(sheet.utf8_lossy(), read_posts(posts_sheet), this_year) catch Mistake(_) {}
 }
 
 test "tidy sheets are read as they were written" (seed: u64, post_count: PostCount) {
   network = random_network(seed, post_count)
   sheet = read_posts(networks.posts_sheet(network, :tidy))
   expect sheet == PostSheet { posts: network.posts, vacant: network.vacant() }
-  expect read_teachers(networks.teachers_sheet(network, :tidy), sheet) == network.teachers
+  expect read_teachers(networks.teachers_sheet(network, :tidy), sheet, this_year)
+    == network.teachers
 }

@@ -10,7 +10,7 @@ fn consult(rows: Str) -> (Round, List<Size>) {
     T,Thrissur,Physics
     """)
   header = "teacher,name,post,subjects,joined,wishes"
-  consult_old_module(sheet.posts, roster.read_teachers("{header}\n{rows}", sheet))
+  consult_old_module(sheet.posts, roster.read_teachers("{header}\n{rows}", sheet, 2027))
 }
 
 const three = """
