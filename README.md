@@ -83,7 +83,8 @@ rules before anyone moves. "Qualified" means what the Python module said when th
 
 **Where the proofs stop.**
 - They begin at a sheet's rows. Splitting a file into rows and a cell into wishes, reading a teacher's
-  subjects, and which spellings count as the same are only tested.
+  subjects, that a missing `vacant` column reads as blank, and which spellings count as the same are
+  only tested.
 - They take the office's word for a vacancy. If a post is wrongly marked vacant and its teacher's row is
   missing too, it can be given away.
 - They end before the text that's printed, and at the standard library's calls that save a file.
@@ -101,6 +102,7 @@ rules before anyone moves. "Qualified" means what the Python module said when th
   time is limited on twelve shapes of network, each with 40,000 posts in one subject.
 - That groups are as short as NOTES.md says and in its order, and that the printed lines and counts are
   right.
+- That a list from an earlier version reads as it did, and that the clock changes no list.
 - That a save survives crashes, disk faults and commands that run at once.
 
-NOTES.md has the open questions and the smaller rules.
+NOTES.md has the smaller rules and limits.
