@@ -53,25 +53,10 @@ pub proof fn gives_no_post_away(staffing: Staffing, post_sheet: PostSheet, teach
     is_complete(post_sheet, teachers)
   claim fills_only_free_posts(staffing, post_sheet.vacant)
 
-  spec members = staffing.round.teachers
-  prove every teacher in teachers {
-    any member in members { member.own_post == teacher.post }
-  }
-
-  prove every at in 0..post_sheet.posts.size {
-    post_sheet.vacant.has(at) or any member in members { member.own_post == at }
-  }
-
   prove every who in 0..staffing.places.size {
     takes_free_post(staffing, who, post_sheet.vacant)
   } by {
-    prove is_acceptable(staffing.round, members[who], staffing.places[who])
     prove staffing.places[who] < post_sheet.posts.size
-    prove post_sheet.vacant.has(staffing.places[who])
-      or any holder in 0..members.size { members[holder].own_post == staffing.places[who] }
-    prove every holder in 0..members.size {
-      holder == who or staffing.places[holder] != staffing.places[who]
-    }
   }
 }
 
