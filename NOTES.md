@@ -6,13 +6,15 @@ None.
 ## Rules that must always hold
 1. I'm never moved to a school that I didn't request. If I'm not moved, I keep my own post.
 2. No post holds two teachers, and whoever holds it is qualified for its subject.
-3. If I withdraw, I keep my post, and every move that depended on mine is cancelled. No other move changes.
-4. The old list stands if it grants more requests, so the list that's issued never grants fewer than swaps would.
-5. In the new method, I miss a school only if there's no way to get me there without a senior teacher doing worse.
+3. If I withdraw, I keep my post, and every move that depended on mine is cancelled, whichever offer made it. No other move changes.
+4. The old list stands if it grants more requests, so neither the issue nor a later offer grants fewer than swaps would.
+5. In the new method, I miss a school only if there's no way to get me there without a senior teacher doing worse. A later offer applies this to the teachers who take part and the posts on offer.
 6. A group can move without waiting for any other group, and every move is in exactly one group.
 7. An issued list, or a withdrawal that was confirmed, is never lost. A list that an earlier version issued reads as it did, with its withdrawals.
 8. In a new list, I'm only moved into a post that the office declared vacant, or whose holder moves out in that list.
 9. No teacher is ranked by a joining date whose year is before 1950, or after the current year in UTC. The clock decides nothing else.
+10. An offer never changes or cancels a move that stands, even if a school that its teacher prefers now goes to a junior.
+11. Once I've withdrawn, no offer moves me, even if I had no move when I withdrew.
 
 ## Other rules
 - A request is one teacher with at least one wish. It's granted if they move to any school that they listed.
@@ -28,11 +30,18 @@ None.
 - A mistake in a row, even an unqualified holder, is reported before any missing teacher. The message about missing teachers counts their posts, and names the first ten in the sheet's order.
 - A teacher may move to a post in another of their subjects. Nobody changes posts within their own school.
 - Where a school has several posts in one subject, the new method chooses among them to shorten groups: no group has two moves to the same school and subject, and nobody waits for a colleague while such a post stays vacant throughout.
+- A later offer shortens groups only among its own moves, so a group may have two moves to the same school and subject from different offers. It takes a post that nobody held at issue before an equal one that somebody leaves. Among posts that somebody leaves, it has no preference.
 - Only posts in the same subject are exchanged to shorten groups. So a teacher may wait for a colleague while a post in their other subject is vacant at that school.
 - A circle has no largest size, so in a large network one withdrawal can cancel many moves.
-- Groups are numbered by their most senior teachers, and keep their numbers after withdrawals. A cancelled move stays in its group, marked with who withdrew.
+- Groups are numbered by their most senior teachers, and keep their numbers after withdrawals and offers. A cancelled move stays in its group, marked with who withdrew, until the next offer clears it out. A group with no move left then disappears, and its number is never used again.
+- New moves that lead to a post which a standing move leaves join that move's group, at the top. Other new groups are numbered on from the highest number ever used.
 - A withdrawal from a chain cancels only that move and those behind it. The moves nearer the vacancy stand.
-- The methods are compared once, when the list is issued, and not again after a withdrawal. To start over, clear that teacher's wishes and issue a new list.
-- A withdrawal can't be undone, and a post that it frees isn't offered to anyone else. One by a teacher who has no move, or no longer has one, succeeds and changes nothing.
+- The methods are compared at the issue, which is offer 1, and at each later offer. A withdrawal by itself offers nothing to anyone.
+- A later offer is for the teachers who have a wish, have no standing move and have never withdrawn. The posts on offer are their own, and those that are empty once the standing moves are made. Wishes, seniority and qualifications are as at issue.
+- An offer that grants nothing doesn't count as one, and leaves the file as it was, with its cancelled rows.
+- A withdrawal can't be undone. One by a teacher who has no move, or no longer has one, is recorded too, even in a list that an earlier version issued. A second one by the same teacher succeeds and changes nothing.
+- "After withdrawals" counts every standing move as granted, and as cancelled only those since the latest offer. It's left out if there are none of those.
+- `show` gives each offer's counts and total as first printed. "Not granted" has everyone with a wish and no row in a group. The row of a teacher who withdrew ends with WITHDRAWN, unless it names them as the cause. A teacher with no wish has no row, even if they withdrew.
+- `reoffer` refuses a list that a version without `reoffer` issued, even after further withdrawals, since it may lack withdrawals or have vacancies that nobody declared.
 - `issue` never replaces a file, since that could erase withdrawals.
 - A saved list has no checksum or signature, so whoever can write the file can change it. A copy or a hard link doesn't get later withdrawals.
