@@ -171,8 +171,7 @@ fn decode_list(file: cli.File, contents: [u8]) -> TransferList {
 spec fn is_withdrawal(was: TransferList, now: TransferList, who: Int) -> Bool {
   now.comparison == was.comparison
     and stays(now.standing, who)
-    and now.withdrawn
-      == if stays(was.standing, who) { was.withdrawn } else { was.withdrawn + [who] }
+    and now.withdrawn == if was.withdrawn.has(who) { was.withdrawn } else { was.withdrawn + [who] }
 }
 
 spec fn records_withdrawal(before: [u8], after: [u8], id: Str) -> Bool {

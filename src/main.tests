@@ -239,11 +239,28 @@ test "a withdrawal from the old list cancels both halves of a swap" with scenari
   })
 }
 
-test "a withdrawal with no move behind it changes nothing" with scenarios {
+test "a withdrawal with no move behind it is recorded, and changes no move" with scenarios {
   with_issued_list(() => {
     _ = run_command(withdrawal("T05"))
+    before = run_command(show_list).stdout
+    for id in ["T06", "T09", "T10"] {
+      result = run_command(withdrawal(id))
+      expect result.exit_code == 0 and result.stdout.starts_with("That teacher has no move")
+      expect result.stdout.ends_with(")\nThey won't be offered a move.\n")
+    }
+
+    shown = run_command(show_list).stdout
+    expect teachers_with(shown, "WITHDRAWN") == ["T06", "T09"]
+    expect shown.replace("  WITHDRAWN\n", "\n").words().list() == before.words().list()
+  })
+}
+
+test "a repeated or mistaken withdrawal changes nothing" with scenarios {
+  with_issued_list(() => {
+    ids = ["T05", "T06", "T09", "T10"]
+    for id in ids { _ = run_command(withdrawal(id)) }
     saved = read_file("list")
-    for id in ["T05", "T06", "T09", "T10"] {
+    for id in ids {
       result = run_command(withdrawal(id))
       expect result.exit_code == 0 and result.stdout.starts_with("That teacher has no move")
     }

@@ -5,6 +5,8 @@ import ./groups { Group }
 import ./staffing { Staffing }
 import ./transfer_list { TransferList }
 
+const withdrawn_mark = "WITHDRAWN"
+
 pub fn comparison_text(comparison: Comparison) -> Text {
   rows: List<List<Text>> = [
     ["Method", "Granted", "First choices"],
@@ -32,13 +34,17 @@ fn method_row(method: Method, staffing: Staffing) -> List<Text> {
 
 pub fn list_text(list: TransferList) -> Text {
   issued = list.issued()
+  withdrawn = Set.of(list.withdrawn)
   var text = comparison_text(list.comparison)
   if not list.cancelled_by.is_empty() { text.add("After withdrawals: {tally(list)}.\n") }
 
   for index, group in groups.find_groups(issued.round.own_posts(), issued.places) {
     text.add("\nGroup {index + 1}: {describe(group)}\n")
     rows = group.teachers.map(who => {
-      if list.standing.is_moved(who) { move_row(issued, who) } else { cancelled_row(list, who) }
+      if list.standing.is_moved(who) { return move_row(issued, who) }
+      var row = cancelled_row(list, who)
+      if withdrawn.has(who) and list.cancelled_by.get(who) != who { row.push(withdrawn_mark) }
+      row
     })
 
     text.add(unicode.format_table(rows, []))
@@ -47,7 +53,9 @@ pub fn list_text(list: TransferList) -> Text {
   var refused = List<List<Text>>()
   for who, teacher in issued.round.teachers {
     if not teacher.wishes.is_empty() and not issued.is_moved(who) {
-      refused.push(staying_row(issued, who))
+      var row = staying_row(issued, who)
+      if withdrawn.has(who) { row.push(withdrawn_mark) }
+      refused.push(row)
     }
   }
 
@@ -61,7 +69,7 @@ pub fn list_text(list: TransferList) -> Text {
 pub fn withdrawal_text(list: TransferList, who: Size, cancelled: [Size]) -> Text {
   if cancelled.is_empty() {
     row = unicode.format_table([staying_row(list.standing, who)], [])
-    return "That teacher has no move to cancel.\n{row}"
+    return "That teacher has no move to cancel.\n{row}They won't be offered a move.\n"
   }
 
   rows = unicode.format_table(cancelled.map(teacher => cancelled_row(list, teacher)), [])

@@ -29,8 +29,9 @@ fn expected_line(list: TransferList, who: Size) -> Text {
   }
 
   staying = "{teacher.id} {teacher.name} stays at {own.school} ({own.id})"
-  cause = list.cancelled_by.get(who) else return staying
-  "{staying} CANCELLED: {round.teachers[cause].id} withdrew"
+  mark = if list.withdrawn.has(who) { " WITHDRAWN" } else { "" }
+  cause = list.cancelled_by.get(who) else return "{staying}{mark}"
+  "{staying} CANCELLED: {round.teachers[cause].id} withdrew{if cause == who { "" } else { mark }}"
 }
 
 test "each request has one line, which says what stands" (seed: u64, post_count: u8) {

@@ -10,11 +10,12 @@ import ./staffing { Staffing }
 pub type TransferList {
   pub readonly comparison: Comparison,
   pub readonly standing: Staffing,  // the winning list, less the moves that were cancelled
-  pub readonly withdrawn: List<Size>,  // in the order that they withdrew
+  pub readonly withdrawn: List<Size>,  // in the order that they withdrew, with a move or without
   pub readonly cancelled_by: Map<Size, Size>,  // whose withdrawal cancelled each teacher's move
 }
   claim is_outcome(@comparison.winning_list(), @withdrawn, @standing, @cancelled_by)
   claim are_possible(@comparison.winning_list(), @withdrawn)
+  claim every who in @withdrawn { stays(@standing, who) }
 
 // A move is cancelled by the first withdrawal that it depends on. Every other move stands as
 // issued.
@@ -27,7 +28,8 @@ spec fn is_outcome(
   standing.round == issued.round
     and (every who, _ in cancelled_by { who < issued.places.size and not stays(issued, who) })
     and every who in 0..issued.places.size {
-      cancelled_by.get(who) == first_cause(issued, withdrawn, who)
+      cancelled_by.get(who)
+          == (if stays(issued, who) { none } else { first_cause(issued, withdrawn, who) })
         and standing.places[who]
           == if cancelled_by.has(who) {
             issued.round.teachers[who].own_post
@@ -46,12 +48,10 @@ spec fn first_cause(issued: Staffing, withdrawn: [Size], who: Int) -> Size? {
   if depends_on(issued, who, last) { last } else { none }
 }
 
-// Each teacher who withdrew had a move, which no earlier withdrawal had cancelled.
+// Each withdrawal is by a teacher in the round, who hadn't withdrawn before.
 spec fn are_possible(issued: Staffing, withdrawn: [Size]) -> Bool {
   every at in 0..withdrawn.size {
-    withdrawn[at] < issued.places.size
-      and not stays(issued, withdrawn[at])
-      and first_cause(issued, withdrawn[..at], withdrawn[at]) is none
+    withdrawn[at] < issued.places.size and not withdrawn[..at].has(withdrawn[at])
   }
 }
 
@@ -87,15 +87,19 @@ pub fn TransferList.issue(take comparison: Comparison) -> TransferList {
 
 pub fn TransferList.issued(self) -> Staffing { @comparison.winning_list() }
 
-// Returns the teachers whose moves were cancelled. If there are none, the list is unchanged.
+// Returns the teachers whose moves were cancelled. The withdrawal is recorded even if there are
+// none.
 pub fn TransferList.withdraw(edit self, who: Size) -> List<Size> {
   require who < @standing.places.size
 
   claim @comparison == old @comparison
   claim stays(@standing, who)
   claim result.is_empty() == stays(old @standing, who)
-  claim @withdrawn == if result.is_empty() { old @withdrawn } else { old @withdrawn + [who] }
-  claim if result.is_empty() { self == old self }
+  claim @withdrawn
+    == if (old @withdrawn).has(who) { old @withdrawn } else { old @withdrawn + [who] }
+  claim if result.is_empty() {
+    @standing == old @standing and @cancelled_by == old @cancelled_by
+  }
 
   // It names just the moves that stood until now and depended on this one.
   claim every other in result { other < @standing.places.size }
@@ -141,7 +145,7 @@ pub fn TransferList.withdraw(edit self, who: Size) -> List<Size> {
     dependence.dependents_move(issued, other, who)
   }
 
-  if not cancelled.is_empty() { @withdrawn.push(who) }
+  if not @withdrawn.has(who) { @withdrawn.push(who) }
   for done, teacher in cancelled {
     invariant every other: Size {
       @cancelled_by.get(other)
@@ -205,9 +209,11 @@ fn restore(saved: Saved) -> TransferList {
   for done, who in saved.withdrawn {
     invariant list.comparison == checked and list.withdrawn == saved.withdrawn[..done]
 
-    if who >= saved.round.teachers.size or list.withdraw(who).is_empty() {
+    if who >= saved.round.teachers.size or list.withdrawn.has(who) {
       fail Damaged { reason: "it has a withdrawal from a move that isn't there" }
     }
+
+    _ = list.withdraw(who)
   }
 
   list

@@ -11,7 +11,7 @@ fn list_for(round: Round) -> TransferList {
 test "a cancelled move is put down to the first withdrawal that it depended on" {
   var list = list_for(round_of("A B C D E", "A>B B>C C>D D>E"))
   expect list.withdraw(1) == [1, 0] and list.withdraw(0) == [] and list.withdraw(3) == [3, 2]
-  expect list.withdrawn == [1, 3]
+  expect list.withdrawn == [1, 0, 3]
   expect list.cancelled_by == Map.of_pairs([(0, 1), (1, 1), (2, 3), (3, 3)])
 }
 
