@@ -101,7 +101,7 @@ fn run_both_methods(posts_file: cli.File, teachers_file: cli.File) -> Comparison
   }
 
   claim if succeeds {
-    any search.follow_wishes(searched) returned places {
+    any search.follow_wishes(searched, _) returned places {
       result.circles.round == searched and result.circles.places == places
     }
   }

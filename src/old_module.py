@@ -1,5 +1,7 @@
 """The Python side of old_module.stet. It only translates: the rules are in teacher_swaps."""
 
+from datetime import date
+
 import teacher_swaps
 from stet import Swap
 
@@ -39,3 +41,20 @@ def pair_swaps(posts, teachers):
     positions = _positions(teachers)
     pairs = teacher_swaps.pair_swaps(_convert(posts, teachers))
     return [Swap(positions[senior.id], positions[junior.id]) for senior, junior in pairs]
+
+
+def pair_ranked(round):
+    # The old module always ranks its teachers. With one date for all, it keeps the order of their ids.
+    digits = len(str(len(round.teachers)))
+    teachers = [
+        teacher_swaps.Teacher(
+            id=str(position).zfill(digits),
+            school=round.posts[member.own_post].school,
+            post_subject=round.posts[member.own_post].subject,
+            subjects=tuple(member.may_teach),
+            joined=date(2000, 1, 1),
+            wishes=tuple(member.wishes),
+        )
+        for position, member in enumerate(round.teachers)
+    ]
+    return [Swap(int(senior.id), int(junior.id)) for senior, junior in teacher_swaps.pair_swaps(teachers)]

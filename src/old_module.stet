@@ -2,6 +2,7 @@
 // their positions in the list that's passed.
 import glue
 import ./roster { Post, Teacher }
+import ./round { Round }
 
 pub data Swap { senior: Size, junior: Size }
 
@@ -14,4 +15,7 @@ pub port OldModule {
   rank(posts: [Post], teachers: [Teacher]) readonly -> List<Size> fails glue.LibraryError
 
   pair_swaps(posts: [Post], teachers: [Teacher]) readonly -> List<Swap> fails glue.LibraryError
+
+  // The same, for teachers whose ranking and eligibility were settled when a list was issued.
+  pair_ranked(round: Round) readonly -> List<Swap> fails glue.LibraryError
 }

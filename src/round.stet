@@ -124,6 +124,17 @@ pub fn consult_old_module(posts: [Post], teachers: [Teacher]) -> (Round, List<Si
   (round, swapped)
 }
 
+// Returns each teacher's post under the old method, for a round that's already ranked.
+pub fn Round.swap_again(self) -> List<Size> {
+  claim if succeeds {
+    any OldModule.pair_ranked(asked) returned swaps {
+      asked == self and is_swapped(@own_posts(), swaps, result)
+    }
+  }
+
+  apply_swaps(@own_posts(), OldModule.pair_ranked(self))
+}
+
 fn rank(posts: [Post], teachers: [Teacher]) -> List<Teacher> {
   claim if succeeds {
     result.size == teachers.size

@@ -61,3 +61,11 @@ test "ids that an earlier version told apart still name their own teachers" {
   round = round_of("A\u{200b} A", "A\u{200b}> A>")
   expect round.find_teacher("tA\u{200b}") == 0 and round.find_teacher("tA") == 1
 }
+
+test "the old module pairs a ranked round as it pairs the sheets" {
+  for seed in 0..300 {
+    Network { posts, teachers } = random_network(u64(seed), seed % 41)
+    (round, swapped) = consult_old_module(posts, teachers)
+    expect round.swap_again() == swapped
+  }
+}

@@ -42,8 +42,8 @@ type Probe {
   new_behind: Deque<Size> = Deque(),
 }
 
-// Returns each teacher's post.
-pub fn follow_wishes(round: Round) -> List<Size> {
+// Returns each teacher's post. The `freed` posts are those that earlier offers' moves leave.
+pub fn follow_wishes(round: Round, freed: [Size] = []) -> List<Size> {
   job_of = number_jobs(round)
   choices = list_choices(round, job_of)
   var search = Search {
@@ -62,7 +62,7 @@ pub fn follow_wishes(round: Round) -> List<Size> {
 
   for who, ranked in choices { search.settle(who, ranked) }
   search.return_own_posts(round)
-  untangle.shorten_groups(round, search.places)
+  untangle.shorten_groups(round, search.places, freed)
 }
 
 fn number_jobs(round: Round) -> List<Size> {

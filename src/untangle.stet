@@ -29,10 +29,11 @@ spec fn is_equal_post(round: Round, a: Int, b: Int) -> Bool {
       and round.posts[a].subject == round.posts[b].subject)
 }
 
-pub fn shorten_groups(round: Round, take places: List<Size>) -> List<Size> {
+// The round treats the `freed` posts as vacant, but a move from an earlier offer leaves them.
+pub fn shorten_groups(round: Round, take places: List<Size>, freed: [Size] = []) -> List<Size> {
   claim has_same_jobs(round, old places, result)
 
-  use_idle_vacancies(round, edit places)
+  use_idle_vacancies(round, freed, edit places)
   for group in groups.find_groups(round.own_posts(), places) {
     split_at_repeats(round, group.teachers, edit places)
   }
@@ -41,10 +42,10 @@ pub fn shorten_groups(round: Round, take places: List<Size>) -> List<Size> {
 }
 
 // A teacher needn't wait for a colleague to leave if an equal post has been vacant all along.
-fn use_idle_vacancies(round: Round, edit places: List<Size>) {
+fn use_idle_vacancies(round: Round, freed: [Size], edit places: List<Size>) {
   claim has_same_jobs(round, old places, places)
 
-  held = Set.of(round.own_posts())
+  held = Set.of(round.own_posts() + freed)
   filled = Set.of(places)
   var idle = Map<Job, List<Size>>()
   for place in 0..round.posts.size {

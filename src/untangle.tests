@@ -41,3 +41,13 @@ test "nobody waits for a colleague while an equal post is idle" (seed: u64, post
     }
   }
 }
+
+test "a post that was vacant all along is used in place of one that an earlier offer freed" {
+  round = round_of("A B1 B2", "A>B")
+  expect shorten_groups(round, [1], freed: [1]) == [2]
+  expect shorten_groups(round, [2], freed: [1]) == [2]
+}
+
+test "a freed post is no better than one that a colleague leaves" {
+  expect shorten_groups(round_of("A B1 B2 C", "A>B B1>C"), [1, 3], freed: [2]) == [1, 3]
+}
