@@ -10,6 +10,11 @@ pub table Method | title: Str {
 pub type Comparison { pub readonly swaps: Staffing, pub readonly circles: Staffing }
   claim @swaps.round == @circles.round
 
+pub data Score { granted: Int, first_choices: Int }
+
+// What's printed of a comparison.
+pub data Counts { requests: Int, swaps: Score, circles: Score, winner: Method }
+
 // This method's list breaks a rule.
 pub data Unsafe { method: Method }
 
@@ -42,4 +47,22 @@ pub fn Comparison.winning_list(self) -> Staffing {
     :swaps => @swaps
     :circles => @circles
   }
+}
+
+pub fn Comparison.counts(self) -> Counts {
+  Counts {
+    requests: @swaps.round.request_count(),
+    swaps: score(@swaps),
+    circles: score(@circles),
+    winner: @winner(),
+  }
+}
+
+fn score(staffing: Staffing) -> Score {
+  var first_choices = 0
+  for who in 0..staffing.places.size {
+    if staffing.choice_granted(who) == 1 { first_choices += 1 }
+  }
+
+  Score { granted: staffing.granted(), first_choices }
 }

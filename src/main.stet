@@ -221,7 +221,7 @@ fn run(command: Command) {
   }
 
   output = match command {
-    :compare(posts, teachers) => report.comparison_text(run_both_methods(posts, teachers))
+    :compare(posts, teachers) => report.counts_text(run_both_methods(posts, teachers).counts())
     :issue(posts, teachers, file) => report.list_text(issue(posts, teachers, file.list))
     :show(file) => report.list_text(decode_list(file.list, read_text(file.list)))
     :withdraw(teacher, file) => withdraw(teacher, file.list)

@@ -1,41 +1,36 @@
 // Everything that the commands print.
 import unicode
-import ./comparison { Comparison, Method }
+import ./comparison { Counts, Method, Score }
 import ./groups { Group }
 import ./staffing { Staffing }
 import ./transfer_list { TransferList }
 
 const withdrawn_mark = "WITHDRAWN"
 
-pub fn comparison_text(comparison: Comparison) -> Text {
+pub fn counts_text(counts: Counts) -> Text {
   rows: List<List<Text>> = [
     ["Method", "Granted", "First choices"],
-    method_row(:swaps, comparison.swaps),
-    method_row(:circles, comparison.circles),
+    method_row(:swaps, counts.swaps),
+    method_row(:circles, counts.circles),
   ]
 
-  verdict = match comparison.winner() {
+  verdict = match counts.winner {
     :swaps => "The old list stands, since it grants more requests."
     :circles => "The new list stands."
   }
 
-  requests = comparison.swaps.round.request_count().with_noun("request", "requests")
+  requests = counts.requests.with_noun("request", "requests")
   "{requests}\n{unicode.format_table(rows, [:left, :right, :right])}{verdict}\n"
 }
 
-fn method_row(method: Method, staffing: Staffing) -> List<Text> {
-  var first_choices = 0
-  for who in 0..staffing.places.size {
-    if staffing.choice_granted(who) == 1 { first_choices += 1 }
-  }
-
-  [method.title, "{staffing.granted()}", "{first_choices}"]
+fn method_row(method: Method, score: Score) -> List<Text> {
+  [method.title, "{score.granted}", "{score.first_choices}"]
 }
 
 pub fn list_text(list: TransferList) -> Text {
   issued = list.issued()
   withdrawn = Set.of(list.withdrawn)
-  var text = comparison_text(list.comparison)
+  var text = counts_text(list.comparison.counts())
   if not list.cancelled_by.is_empty() { text.add("After withdrawals: {tally(list)}.\n") }
 
   for index, group in groups.find_groups(issued.round.own_posts(), issued.places) {
