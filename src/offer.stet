@@ -4,20 +4,16 @@ import ./comparison { Comparison }
 import ./dependence { stays }
 import ./round { Member, Round }
 import ./search
-import ./staffing { Staffing }
+import ./staffing { Staffing, starts_from }
 
 pub spec fn is_round_after(round: Round, standing: Staffing, withdrawn: [Size]) -> Bool {
-  round.posts == standing.round.posts
-    and round.teachers.size == standing.places.size
-    and every who in 0..round.teachers.size {
-      round.teachers[who].own_post == standing.places[who]
-        and round.teachers[who].may_teach == standing.round.teachers[who].may_teach
-        and if stays(standing, who) and not withdrawn.has(who) {
-          round.teachers[who].wishes == standing.round.teachers[who].wishes
-        } else {
-          round.teachers[who].wishes.is_empty()
-        }
+  starts_from(round, standing) and every who in 0..round.teachers.size {
+    if stays(standing, who) and not withdrawn.has(who) {
+      round.teachers[who].wishes == standing.round.teachers[who].wishes
+    } else {
+      round.teachers[who].wishes.is_empty()
     }
+  }
 }
 
 fn round_after(standing: Staffing, withdrawn: [Size]) -> Round {

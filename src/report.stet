@@ -28,15 +28,15 @@ fn method_row(method: Method, score: Score) -> List<Text> {
 }
 
 pub fn list_text(list: TransferList) -> Text {
-  issued = list.issued()
+  offered = list.offered
   withdrawn = Set.of(list.withdrawn)
   var text = counts_text(list.comparison.counts())
   if not list.cancelled_by.is_empty() { text.add("After withdrawals: {tally(list)}.\n") }
 
-  for index, group in groups.find_groups(issued.round.own_posts(), issued.places) {
+  for index, group in groups.find_groups(offered.round.own_posts(), offered.places) {
     text.add("\nGroup {index + 1}: {describe(group)}\n")
     rows = group.teachers.map(who => {
-      if list.standing.is_moved(who) { return move_row(issued, who) }
+      if list.standing.is_moved(who) { return move_row(offered, who) }
       var row = cancelled_row(list, who)
       if withdrawn.has(who) and list.cancelled_by.get(who) != who { row.push(withdrawn_mark) }
       row
@@ -46,9 +46,9 @@ pub fn list_text(list: TransferList) -> Text {
   }
 
   var refused = List<List<Text>>()
-  for who, teacher in issued.round.teachers {
-    if not teacher.wishes.is_empty() and not issued.is_moved(who) {
-      var row = staying_row(issued, who)
+  for who, teacher in offered.round.teachers {
+    if not teacher.wishes.is_empty() and not offered.is_moved(who) {
+      var row = staying_row(offered, who)
       if withdrawn.has(who) { row.push(withdrawn_mark) }
       refused.push(row)
     }

@@ -1,3 +1,4 @@
+import ./comparison { Comparison }
 import ./samples { random_round }
 import ./search
 
@@ -6,7 +7,7 @@ const no_withdrawals = 1_000  // a gap that is larger than any round here
 // Returns a list from which the teachers at every `gap`th position have withdrawn.
 fn list_after_withdrawals(seed: u64, post_count: u8, gap: Size) -> TransferList {
   round = random_round(seed, post_count, 12)
-  comparison = comparison.Comparison.checked(round, round.own_posts(), search.follow_wishes(round))
+  comparison = Comparison.checked(round, round.own_posts(), search.follow_wishes(round))
   var list = TransferList.issue(comparison)
   for who in 0..round.teachers.size {
     if who % gap == gap - 1 { _ = list.withdraw(who) }

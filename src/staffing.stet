@@ -106,6 +106,26 @@ pub fn Staffing.choice_granted(self, who: Size) -> Int? {
   1 + try @round.teachers[who].wishes.find(school)
 }
 
+// Everyone starts this round in the post that they have now, with no new wish or qualification.
+pub spec fn starts_from(round: Round, staffing: Staffing) -> Bool {
+  round.posts == staffing.round.posts
+    and round.teachers.size == staffing.places.size
+    and every who in 0..round.teachers.size {
+      round.teachers[who].own_post == staffing.places[who]
+        and round.teachers[who].may_teach == staffing.round.teachers[who].may_teach
+        and (round.teachers[who].wishes.is_empty()
+          or round.teachers[who].wishes == staffing.round.teachers[who].wishes)
+    }
+}
+
+pub fn Staffing.add_moves(edit self, later: Staffing) {
+  proved require starts_from(later.round, self)
+
+  claim @round == old @round and @places == later.places
+
+  @places = later.places
+}
+
 // Keeps a teacher in their own post, and so too whoever was to take that post, and so on. Returns
 // the teachers whose moves were cancelled, in that order.
 pub fn Staffing.withdraw(edit self, who: Size) -> List<Size> {

@@ -3,55 +3,65 @@
 import json { Json }
 import ./comparison { Comparison }
 import ./dependence { depends_on, is_part_of, stays, takes_post_of }
+import ./history { History, Offer }
+import ./offer { is_round_after }
 import ./roster { Post, Teacher }
 import ./round { Round, is_of_sheets }
 import ./staffing { Staffing }
 
 pub type TransferList {
-  pub readonly comparison: Comparison,
-  pub readonly standing: Staffing,  // the winning list, less the moves that were cancelled
+  pub readonly comparison: Comparison,  // at the issue, which is offer 1
+  pub readonly history: History?,  // none if a version that couldn't offer again issued the list
+  pub readonly offered: Staffing,  // as the latest offer left it
+  pub readonly standing: Staffing,  // that, less the moves that have been cancelled since
   pub readonly withdrawn: List<Size>,  // in the order that they withdrew, with a move or without
-  pub readonly cancelled_by: Map<Size, Size>,  // whose withdrawal cancelled each teacher's move
+  pub readonly cancelled_by: Map<Size, Size>,  // whose withdrawal cancelled each of those moves
 }
-  claim is_outcome(@comparison.winning_list(), @withdrawn, @standing, @cancelled_by)
-  claim are_possible(@comparison.winning_list(), @withdrawn)
+  claim @offered.round == @comparison.swaps.round
+  claim has_later_offer(@history) or @offered == @comparison.winning_list()
+  claim is_outcome(@offered, @withdrawn, @standing, @cancelled_by)
+  claim are_possible(@offered, @withdrawn)
   claim every who in @withdrawn { stays(@standing, who) }
 
+fn has_later_offer(history: History?) -> Bool {
+  history is some(kept) and not kept.offers.is_empty()
+}
+
 // A move is cancelled by the first withdrawal that it depends on. Every other move stands as
-// issued.
+// offered.
 spec fn is_outcome(
-  issued: Staffing,
+  offered: Staffing,
   withdrawn: [Size],
   standing: Staffing,
   cancelled_by: Map<Size, Size>,
 ) -> Bool {
-  standing.round == issued.round
-    and (every who, _ in cancelled_by { who < issued.places.size and not stays(issued, who) })
-    and every who in 0..issued.places.size {
+  standing.round == offered.round
+    and (every who, _ in cancelled_by { who < offered.places.size and not stays(offered, who) })
+    and every who in 0..offered.places.size {
       cancelled_by.get(who)
-          == (if stays(issued, who) { none } else { first_cause(issued, withdrawn, who) })
+          == (if stays(offered, who) { none } else { first_cause(offered, withdrawn, who) })
         and standing.places[who]
           == if cancelled_by.has(who) {
-            issued.round.teachers[who].own_post
+            offered.round.teachers[who].own_post
           } else {
-            issued.places[who]
+            offered.places[who]
           }
     }
 }
 
-spec fn first_cause(issued: Staffing, withdrawn: [Size], who: Int) -> Size? {
-  claim (result is none) == every other in withdrawn { not depends_on(issued, who, other) }
-  claim if result is some(cause) { withdrawn.has(cause) and depends_on(issued, who, cause) }
+spec fn first_cause(offered: Staffing, withdrawn: [Size], who: Int) -> Size? {
+  claim (result is none) == every other in withdrawn { not depends_on(offered, who, other) }
+  claim if result is some(cause) { withdrawn.has(cause) and depends_on(offered, who, cause) }
 
   last = withdrawn.last() else return none
-  if first_cause(issued, withdrawn[..withdrawn.size - 1], who) is some(earlier) { return earlier }
-  if depends_on(issued, who, last) { last } else { none }
+  if first_cause(offered, withdrawn[..withdrawn.size - 1], who) is some(earlier) { return earlier }
+  if depends_on(offered, who, last) { last } else { none }
 }
 
 // Each withdrawal is by a teacher in the round, who hadn't withdrawn before.
-spec fn are_possible(issued: Staffing, withdrawn: [Size]) -> Bool {
+spec fn are_possible(offered: Staffing, withdrawn: [Size]) -> Bool {
   every at in 0..withdrawn.size {
-    withdrawn[at] < issued.places.size and not withdrawn[..at].has(withdrawn[at])
+    withdrawn[at] < offered.places.size and not withdrawn[..at].has(withdrawn[at])
   }
 }
 
@@ -71,28 +81,86 @@ pub proof fn harms_nobody(list: TransferList, posts: [Post], teachers: [Teacher]
   }
 }
 
-data Saved { round: Round, swapped: List<Size>, circled: List<Size>, withdrawn: List<Size> = [] }
+data Saved {
+  round: Round,
+  swapped: List<Size>,
+  circled: List<Size>,
+  withdrawn: List<Size> = [],
+  history: History? = none,
+  offered: List<Size>? = none,  // none until there's a later offer
+}
 
 Saved is Json { is_saved = true }
 
 pub data Damaged { reason: Text }
 
+// The list may lack withdrawals, or have vacancies that nobody declared.
+pub data IssuedEarlier {}
+
 pub fn TransferList.issue(take comparison: Comparison) -> TransferList {
   claim result.standing == (old comparison).winning_list()
   claim result.comparison == old comparison and result.withdrawn.is_empty()
+  claim result.history == History {}
 
-  standing = comparison.winning_list()
-  TransferList { comparison, standing, withdrawn: [], cancelled_by: Map() }
+  offered = comparison.winning_list()
+  TransferList {
+    comparison,
+    history: History {},
+    offered,
+    standing: offered,
+    withdrawn: [],
+    cancelled_by: Map(),
+  }
 }
 
-pub fn TransferList.issued(self) -> Staffing { @comparison.winning_list() }
+// It's the same list, in which every move that stood and everyone who withdrew is as before.
+pub spec fn disturbs_nobody(was: TransferList, now: TransferList) -> Bool {
+  now.comparison == was.comparison
+    and now.withdrawn == was.withdrawn
+    and every who in 0..was.standing.places.size {
+      if not stays(was.standing, who) or was.withdrawn.has(who) {
+        now.standing.places[who] == was.standing.places[who]
+      }
+    }
+}
+
+// Adds the moves of the method that grants more. Returns false if neither grants any.
+pub fn TransferList.reoffer(edit self) -> Bool {
+  claim disturbs_nobody(old self, self)
+  claim if fails or not result { self == old self }
+  claim if old @history is none { fails IssuedEarlier }
+  claim if succeeds {
+    any offer.run_both_methods(_, _) returned comparison {
+      is_round_after(comparison.swaps.round, old @standing, @withdrawn)
+        and @standing.places == comparison.winning_list().places
+        and result == (comparison.winning_list().granted() > 0)
+    }
+  }
+
+  var history = @history else fail IssuedEarlier {}
+  comparison = offer.run_both_methods(@standing, @withdrawn)
+  added = comparison.winning_list()
+  if added.granted() == 0 { return false }
+
+  @standing.add_moves(added)
+  history.offers.push(Offer {
+    counts: comparison.counts(),
+    total: @standing.granted(),
+    moved: List.filled_by(added.places.size, who => Size(who)).filter(who => added.is_moved(who)),
+  })
+
+  @history = history
+  @offered = @standing
+  @cancelled_by = Map()
+  true
+}
 
 // Returns the teachers whose moves were cancelled. The withdrawal is recorded even if there are
 // none.
 pub fn TransferList.withdraw(edit self, who: Size) -> List<Size> {
   require who < @standing.places.size
 
-  claim @comparison == old @comparison
+  claim @comparison == old @comparison and @history == old @history and @offered == old @offered
   claim stays(@standing, who)
   claim result.is_empty() == stays(old @standing, who)
   claim @withdrawn
@@ -104,45 +172,44 @@ pub fn TransferList.withdraw(edit self, who: Size) -> List<Size> {
   // It names just the moves that stood until now and depended on this one.
   claim every other in result { other < @standing.places.size }
   claim every other in 0..@standing.places.size {
-    result.has(other)
-      == (not stays(old @standing, other) and depends_on(@comparison.winning_list(), other, who))
+    result.has(other) == (not stays(old @standing, other) and depends_on(@offered, other, who))
   }
 
-  spec issued = @comparison.winning_list()
+  spec offered = @offered
   spec before = @standing
   cancelled = @standing.withdraw(who)
 
   // Each move that was cancelled depended on this one.
-  prove is_part_of(before, issued) and is_part_of(@standing, issued)
+  prove is_part_of(before, offered) and is_part_of(@standing, offered)
   prove every other in cancelled { not stays(before, other) }
-  prove every at in 1..cancelled.size { takes_post_of(issued, cancelled[at], cancelled[at - 1]) }
-  prove every at in 0..cancelled.size { depends_on(issued, cancelled[at], who) } by {
-    dependence.line_depends(issued, cancelled, at)
+  prove every at in 1..cancelled.size { takes_post_of(offered, cancelled[at], cancelled[at - 1]) }
+  prove every at in 0..cancelled.size { depends_on(offered, cancelled[at], who) } by {
+    dependence.line_depends(offered, cancelled, at)
   }
 
   // No move that depended on it is left.
-  prove every other in 0..issued.places.size {
-    if depends_on(issued, other, who) { stays(@standing, other) }
+  prove every other in 0..offered.places.size {
+    if depends_on(offered, other, who) { stays(@standing, other) }
   } by {
-    dependence.dependents_stay(@standing, issued, other, who)
+    dependence.dependents_stay(@standing, offered, other, who)
   }
 
   // Earlier withdrawals keep what they cancelled, and this one is the cause of the rest.
-  prove every other in 0..issued.places.size {
-    first_cause(issued, @withdrawn + [who], other)
-      == if first_cause(issued, @withdrawn, other) is some(earlier) {
+  prove every other in 0..offered.places.size {
+    first_cause(offered, @withdrawn + [who], other)
+      == if first_cause(offered, @withdrawn, other) is some(earlier) {
         earlier
-      } else if depends_on(issued, other, who) {
+      } else if depends_on(offered, other, who) {
         who
       } else {
         none
       }
   }
 
-  prove every other in 0..issued.places.size {
-    if not cancelled.is_empty() and depends_on(issued, other, who) { not stays(issued, other) }
+  prove every other in 0..offered.places.size {
+    if not cancelled.is_empty() and depends_on(offered, other, who) { not stays(offered, other) }
   } by {
-    dependence.dependents_move(issued, other, who)
+    dependence.dependents_move(offered, other, who)
   }
 
   if not @withdrawn.has(who) { @withdrawn.push(who) }
@@ -164,6 +231,8 @@ spec fn saved_form(list: TransferList) -> Saved {
     swapped: list.comparison.swaps.places,
     circled: list.comparison.circles.places,
     withdrawn: list.withdrawn,
+    history: list.history,
+    offered: if has_later_offer(list.history) { list.offered.places } else { none },
   }
 }
 
@@ -181,6 +250,8 @@ pub fn TransferList.encode(self) -> Text {
     swapped: @comparison.swaps.places,
     circled: @comparison.circles.places,
     withdrawn: @withdrawn,
+    history: @history,
+    offered: if has_later_offer(@history) { @offered.places } else { none },
   }) + "\n"
 }
 
@@ -204,10 +275,28 @@ fn restore(saved: Saved) -> TransferList {
     fail Damaged { reason: "its moves break a rule" }
   }
 
-  spec checked = comparison
-  var list = TransferList.issue(comparison)
+  if has_later_offer(saved.history) == (saved.offered is none) {
+    fail Damaged { reason: "its offers don't match its moves" }
+  }
+
+  offered = match saved.offered {
+    some(places) => Staffing.checked(saved.round, places)
+      else fail Damaged { reason: "its moves break a rule" }
+    none => comparison.winning_list()
+  }
+
+  var list = TransferList {
+    comparison,
+    history: saved.history,
+    offered,
+    standing: offered,
+    withdrawn: [],
+    cancelled_by: Map(),
+  }
+
+  // Those who withdrew before the latest offer have no move in it, so they cancel nothing here.
   for done, who in saved.withdrawn {
-    invariant list.comparison == checked and list.withdrawn == saved.withdrawn[..done]
+    invariant saved_form(list) == Saved { ..saved, withdrawn: saved.withdrawn[..done] }
 
     if who >= saved.round.teachers.size or list.withdrawn.has(who) {
       fail Damaged { reason: "it has a withdrawal from a move that isn't there" }

@@ -23,7 +23,7 @@ test "a withdrawal cancels a printed circle, or a chain down to its line" (
   picks: Picks,
 ) {
   var list = list_for(random_round(seed, 30, 8)), expected = Map<Size, Size>()
-  issued = list.issued()
+  issued = list.offered
   printed = groups.find_groups(issued.round.own_posts(), issued.places)
   for pick in picks {
     who = Int(pick) % issued.places.size
@@ -46,14 +46,62 @@ test "a list reads back, and prints the same, after any withdrawals" (seed: u64,
   expect read_back == list and report.list_text(read_back) == report.list_text(list)
 }
 
+test "a withdrawal cancels what depends on it, whichever offer made it" {
+  var list = list_for(round_of("A B C D", "A>C B>C D>B"))
+  expect list.withdraw(0) == [0] and list.reoffer() and list.standing.places == [0, 2, 1]
+  expect list.cancelled_by.is_empty() and not list.reoffer()
+  expect list.withdraw(1) == [1, 2] and list.standing.places == [0, 1, 3]
+}
+
+test "an offer that grants nothing leaves the list as it was" {
+  var list = list_for(round_of("A B", "A>B B>A"))
+  _ = list.withdraw(0)
+  before = copy list
+  expect not list.reoffer() and list == before
+}
+
+test "a list reads back after any offers and withdrawals" (seed: u64, picks: Picks) {
+  var list = list_for(random_round(seed, 30, 8))
+  for pick in picks {
+    _ = list.withdraw(Int(pick) % list.standing.places.size)
+    if pick % 3 == 0 { _ = list.reoffer() }
+    expect TransferList.decode(list.encode()) == list
+  }
+}
+
+test "a later offer's moves are checked when they're read" {
+  var list = list_for(round_of("A B C D", "A>C B>C D>B"))
+  _ = list.withdraw(0)
+  expect list.reoffer()
+  (edited, reason) = each(
+    (`,"offered":[2,2,1]`, "its moves break a rule"),
+    (`,"offered":[3,2,1]`, "its moves break a rule"),
+    (`,"offered":[0,2]`, "its moves break a rule"),
+    ("", "its offers don't match its moves"),
+  )
+
+  expect TransferList.decode(list.encode().replace(`,"offered":[0,2,1]`, edited)) fails Damaged {
+    reason,
+  }
+}
+
 // An earlier version saved this, when a subject could have two spellings.
 const earlier_file: [u8] = embed "../test/data/earlier_list.json"
 
 test "a list that an earlier version issued keeps its moves and withdrawals" {
   list = TransferList.decode(earlier_file)
-  expect list.issued().places == [3, 1] and list.standing.places == [1, 0]
+  expect list.offered.places == [3, 1] and list.standing.places == [1, 0]
   expect list.cancelled_by == Map.of_pairs([(0, 0), (1, 0)])
   expect list.encode().bytes == earlier_file
+}
+
+test "a list that an earlier version issued is never offered again" {
+  var list = TransferList.decode(earlier_file)
+  expect list.reoffer() fails IssuedEarlier {}
+  _ = list.withdraw(1)
+  list = TransferList.decode(list.encode())
+  expect list.withdrawn == [0, 1]
+  expect list.reoffer() fails IssuedEarlier {}
 }
 
 test "a list with any digit changed is refused or printed, and never crashes" {
