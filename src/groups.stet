@@ -6,6 +6,8 @@ pub type Kind = circle | chain
 // post in a chain.
 pub data Group { kind: Kind, teachers: List<Size> }
 
+pub fn Group.last_teacher(self) -> Size { @teachers.last() else panic("no group is empty") }
+
 // Each teacher in the line takes the post of the next.
 spec fn is_line(own_posts: [Size], places: [Size], line: [Size]) -> Bool {
   line.size > 0

@@ -1,5 +1,6 @@
 // What a list remembers of its offers after the issue, in order to print them.
 import ./comparison { Counts }
+import ./groups { Group }
 
 pub data Offer {
   counts: Counts,
@@ -7,4 +8,40 @@ pub data Offer {
   moved: List<Size>,  // the teachers that it gave a move
 }
 
-pub data History { offers: List<Offer> = [] }
+pub data History {
+  offers: List<Offer> = [],
+
+  // For each number that was used before the latest offer, the last teacher in that group, or none
+  // if it had no move left. A group only grows or shrinks at the top, so that teacher identifies
+  // it.
+  group_ends: List<Size?> = [],
+}
+
+// Returns the group that has each number, from 1 to the highest that was ever used. New groups are
+// numbered in the order that they're given.
+pub fn History.number_groups(self, groups: [Group]) -> List<Group?> {
+  // No group is lost or repeated.
+  claim every who: Size {
+    result.count(slot => slot is some(group) and group.teachers.has(who))
+      == groups.count(group => group.teachers.has(who))
+  }
+
+  claim every slot in result {
+    if slot is some(group) { groups.has(group) }
+  }
+
+  var positions = Map<Size, Size>()
+  for position, end in @group_ends {
+    if end is some(teacher) { positions[teacher] = position }
+  }
+
+  var numbered = List<Group?>.filled(@group_ends.size, none)
+  for group in groups {
+    match positions.swap_remove(group.last_teacher()) {
+      some(position) => numbered[position] = group
+      none => numbered.push(group)
+    }
+  }
+
+  numbered
+}

@@ -33,7 +33,8 @@ pub fn list_text(list: TransferList) -> Text {
   var text = counts_text(list.comparison.counts())
   if not list.cancelled_by.is_empty() { text.add("After withdrawals: {tally(list)}.\n") }
 
-  for index, group in groups.find_groups(offered.round.own_posts(), offered.places) {
+  for index, numbered in list.numbered_groups() {
+    group = numbered else continue
     text.add("\nGroup {index + 1}: {describe(group)}\n")
     rows = group.teachers.map(who => {
       if list.standing.is_moved(who) { return move_row(offered, who) }

@@ -3,6 +3,7 @@
 import json { Json }
 import ./comparison { Comparison }
 import ./dependence { depends_on, is_part_of, stays, takes_post_of }
+import ./groups { Group }
 import ./history { History, Offer }
 import ./offer { is_round_after }
 import ./roster { Post, Teacher }
@@ -113,6 +114,13 @@ pub fn TransferList.issue(take comparison: Comparison) -> TransferList {
   }
 }
 
+// Returns the group that has each number, with the moves that were cancelled since the latest
+// offer.
+pub fn TransferList.numbered_groups(self) -> List<Group?> {
+  found = groups.find_groups(@offered.round.own_posts(), @offered.places)
+  (@history else History {}).number_groups(found)
+}
+
 // It's the same list, in which every move that stood and everyone who withdrew is as before.
 pub spec fn disturbs_nobody(was: TransferList, now: TransferList) -> Bool {
   now.comparison == was.comparison
@@ -141,6 +149,11 @@ pub fn TransferList.reoffer(edit self) -> Bool {
   comparison = offer.run_both_methods(@standing, @withdrawn)
   added = comparison.winning_list()
   if added.granted() == 0 { return false }
+
+  history.group_ends = @numbered_groups().map(group => {
+    last = (try group).last_teacher()
+    if @standing.is_moved(last) { last } else { none }
+  })
 
   @standing.add_moves(added)
   history.offers.push(Offer {

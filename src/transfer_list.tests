@@ -53,6 +53,27 @@ test "a withdrawal cancels what depends on it, whichever offer made it" {
   expect list.withdraw(1) == [1, 2] and list.standing.places == [0, 1, 3]
 }
 
+// Returns the teachers in the group that has each number, or nobody if it's gone.
+fn numbered(list: TransferList) -> List<List<Size>> {
+  list.numbered_groups().map(group => group?.teachers else [])
+}
+
+test "new moves join a chain at the top, and it keeps its number" {
+  var list = list_for(round_of("A B C D E F G", "A>B B>C D>E E>D F>B G>F"))
+  expect numbered(list) == [[0, 1], [2, 3]]
+  _ = list.withdraw(0)
+  expect list.reoffer() and numbered(list) == [[5, 4, 1], [2, 3]]
+}
+
+test "a group's number is never used again, even for the same teacher" {
+  var list = list_for(round_of("A B C D", "A>D B>D C>D D>ABC"))
+  expect numbered(list) == [[0, 3]]
+  _ = list.withdraw(0)
+  expect list.reoffer() and numbered(list) == [[], [1, 3]]
+  _ = list.withdraw(1)
+  expect list.reoffer() and numbered(list) == [[], [], [2, 3]]
+}
+
 test "an offer that grants nothing leaves the list as it was" {
   var list = list_for(round_of("A B", "A>B B>A"))
   _ = list.withdraw(0)
