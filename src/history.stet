@@ -17,6 +17,18 @@ pub data History {
   group_ends: List<Size?> = [],
 }
 
+pub const first_later_offer = 2  // The issue is offer 1.
+
+// For each teacher whom a later offer moved, the number of the last one that did.
+pub fn History.offer_numbers(self) -> Map<Size, Int> {
+  var numbers = Map<Size, Int>()
+  for index, offer in @offers {
+    for who in offer.moved { numbers[who] = first_later_offer + index }
+  }
+
+  numbers
+}
+
 // Returns the group that has each number, from 1 to the highest that was ever used. New groups are
 // numbered in the order that they're given.
 pub fn History.number_groups(self, groups: [Group]) -> List<Group?> {

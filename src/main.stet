@@ -11,7 +11,7 @@ import ./roster { Mistake, Teacher }
 import ./round { WrongAnswer, has_id, is_of_sheets }
 import ./search
 import ./staffing { Staffing, fills_only_free_posts }
-import ./transfer_list { TransferList, is_file_of }
+import ./transfer_list { IssuedEarlier, TransferList, disturbs_nobody, is_file_of }
 
 // Arranges teacher transfers in circles and vacancy chains.
 type Command =
@@ -19,6 +19,7 @@ type Command =
   | issue(posts: cli.File, teachers: cli.File, ListFile)  // save a new transfer list, and print it
   | show(ListFile)  // print a list that was issued
   | withdraw(teacher: Text, ListFile)  // cancel a teacher's move, and those that depend on it
+  | reoffer(ListFile)  // offer the freed posts again, keeping every move that stands
 
 data ListFile {
   list: cli.File,  // the file that keeps the issued list
@@ -36,10 +37,11 @@ table Cause | exit_code: u8 {
 
 type Failure { cause: Cause, message: Text }
 
-// A file is only ever written as a new list, which replaces nothing, or to record a withdrawal.
+// A file is only ever written as a new list, which replaces nothing, or to record a withdrawal or
+// an offer.
 claim never uses files except [files.read, io.save_new, io.update]
 claim never uses io.save_new except [issue]
-claim never uses io.update except [withdraw]
+claim never uses io.update except [withdraw, reoffer]
 
 // `run` claims that this call comes after the save, so there must be no other way to print.
 claim never uses Stdout except [io.write_stdout, cli.read, cli.report]
@@ -129,14 +131,24 @@ fn run_both_methods(posts_file: cli.File, teachers_file: cli.File) -> Comparison
     fail match e {
       Failure(failure) => failure
       Mistake(mistake) => mistake_in(teachers_file, mistake.message)
-      glue.LibraryError(error) => bad_method("the old module failed: {error.message}")
-      WrongAnswer(wrong) => bad_method("the old module gave a wrong answer about {wrong.about}")
-      Unsafe(list) => bad_method("{list.method.title} made a list that breaks a rule")
+      glue.LibraryError(error) => old_module_failed(error)
+      WrongAnswer(wrong) => wrong_answer(wrong)
+      Unsafe(list) => unsafe_list(list)
     }
   }
 }
 
-fn bad_method(message: Str) -> Failure { Failure { cause: :method, message } }
+fn old_module_failed(error: glue.LibraryError) -> Failure {
+  Failure { cause: :method, message: "the old module failed: {error.message}" }
+}
+
+fn wrong_answer(wrong: WrongAnswer) -> Failure {
+  Failure { cause: :method, message: "the old module gave a wrong answer about {wrong.about}" }
+}
+
+fn unsafe_list(list: Unsafe) -> Failure {
+  Failure { cause: :method, message: "{list.method.title} made a list that breaks a rule" }
+}
 
 fn issue(posts: cli.File, teachers: cli.File, file: cli.File) -> TransferList {
   claim if succeeds {
@@ -167,9 +179,12 @@ fn decode_list(file: cli.File, contents: [u8]) -> TransferList {
   }
 }
 
-// It's the same list, with every earlier withdrawal, and now this teacher stays in their own post.
+// It's the same list, with every earlier offer and withdrawal, and now this teacher stays in their
+// own post.
 spec fn is_withdrawal(was: TransferList, now: TransferList, who: Int) -> Bool {
   now.comparison == was.comparison
+    and now.history == was.history
+    and now.offered == was.offered
     and stays(now.standing, who)
     and now.withdrawn == if was.withdrawn.has(who) { was.withdrawn } else { was.withdrawn + [who] }
 }
@@ -210,12 +225,56 @@ fn withdraw(id: Str, file: cli.File) -> Text {
   notice
 }
 
+spec fn records_offer(before: [u8], after: [u8]) -> Bool {
+  any was: TransferList {
+    any now: TransferList {
+      is_file_of(before, was)
+        and is_file_of(after, now)
+        and was.history is not none
+        and disturbs_nobody(was, now)
+    }
+  }
+}
+
+fn reoffer(file: cli.File) -> Text {
+  claim if succeeds {
+    any io.update(path, _, _, _) returned _ { path == file.path() }
+  }
+
+  var notice = ""
+  io.update(file.path(), contents => {
+    claim if succeeds { contents is some(before) and records_offer(before, result) }
+
+    saved = contents else fail io.error(file.path(), :missing)
+    var list = decode_list(file, saved)
+    is_granted = list.reoffer() catch e {
+      fail match e {
+        IssuedEarlier(_) => mistake_in(file, issued_earlier)
+        glue.LibraryError(error) => old_module_failed(error)
+        WrongAnswer(wrong) => wrong_answer(wrong)
+        Unsafe(unsafe) => unsafe_list(unsafe)
+      }
+    }
+
+    notice = if is_granted { report.latest_offer_text(list) } else { report.no_offer_text }
+    if is_granted { list.encode().into_bytes() } else { copy saved }
+  }) catch io.Error(e) {
+    fail file_failure(e)
+  }
+
+  notice
+}
+
+const issued_earlier = "an earlier version issued this list, so it may lack withdrawals or have "
+  + "vacancies that nobody declared, and its posts can't be offered again"
+
 fn run(command: Command) {
   // Nothing is announced until it has been saved.
   claim before io.write_stdout(_) {
     match command {
       :issue(_, _, file) => issue(file: file.list) returned _
       :withdraw(id, file) => withdraw(id, file.list) returned _
+      :reoffer(file) => reoffer(file.list) returned _
       else => true
     }
   }
@@ -225,6 +284,7 @@ fn run(command: Command) {
     :issue(posts, teachers, file) => report.list_text(issue(posts, teachers, file.list))
     :show(file) => report.list_text(decode_list(file.list, read_text(file.list)))
     :withdraw(teacher, file) => withdraw(teacher, file.list)
+    :reoffer(file) => reoffer(file.list)
   }
 
   io.write_stdout(output) catch e {

@@ -646,3 +646,150 @@ test "the clock changes no list, and doesn't stop one from opening" with scenari
     expect run_command(withdrawal("T05")).stdout.starts_with("This cancels 2 moves.")
   })
 }
+
+const reoffer_list = "reoffer --list list"
+
+const district_posts = """
+  KLM-1,GHSS Kollam,Maths,
+  TSR-1,GHSS Thrissur,Maths,
+  KTM-1,GHSS Kottayam,Maths,
+  PKD-1,GHSS Palakkad,Maths,
+  KNR-1,GHSS Kannur,Maths,yes
+  ALV-1,GHSS Aluva,Maths,
+  WYD-1,GHS Kalpetta,Maths,
+  TIR-1,GHSS Tirur,Maths,
+  """
+
+const district_teachers = """
+  T01,Latha Nair,KLM-1,Maths,1999-06-01,GHSS Thrissur
+  T02,Biju Thomas,TSR-1,Maths,2001-06-04,GHSS Kottayam;GHSS Palakkad
+  T03,Fathima Beevi,KTM-1,Maths,2004-06-02,GHSS Kollam;GHSS Aluva
+  T04,Suresh Menon,PKD-1,Maths,2006-06-05,GHSS Thrissur;GHSS Kannur
+  T05,Anitha Joseph,ALV-1,Maths,2008-07-14,GHSS Kottayam
+  T06,Rahim Kutty,WYD-1,Maths,2012-06-04,GHSS Thrissur
+  T07,Deepa Varma,TIR-1,Maths,2015-06-01,GHSS Thrissur
+  """
+
+fn expect_printed(command: Str, stdout: Str) {
+  expect run_command(command) == CommandResult { stdout }
+}
+
+test "freed posts are offered again, between withdrawals" with scenarios {
+  with_sheets(district_posts, district_teachers, () => {
+    expect_printed(issue_list, """
+      7 requests
+      Method                    Granted  First choices
+      Direct swaps (old)              4              2
+      Circles and chains (new)        4              3
+      The new list stands.
+
+      Group 1: a circle of 3
+        T01  Latha Nair     GHSS Kollam (KLM-1)    -> GHSS Thrissur (TSR-1)  Maths  choice 1
+        T02  Biju Thomas    GHSS Thrissur (TSR-1)  -> GHSS Kottayam (KTM-1)  Maths  choice 1
+        T03  Fathima Beevi  GHSS Kottayam (KTM-1)  -> GHSS Kollam (KLM-1)    Maths  choice 1
+
+      Group 2: a move to a vacant post
+        T04  Suresh Menon  GHSS Palakkad (PKD-1)  -> GHSS Kannur (KNR-1)  Maths  choice 2
+
+      Not granted
+        T05  Anitha Joseph  stays at GHSS Aluva (ALV-1)
+        T06  Rahim Kutty    stays at GHS Kalpetta (WYD-1)
+        T07  Deepa Varma    stays at GHSS Tirur (TIR-1)
+
+      """)
+    expect_printed(withdrawal("T01"), """
+      This cancels 3 moves.
+        T01  Latha Nair     stays at GHSS Kollam (KLM-1)    CANCELLED: T01 withdrew
+        T03  Fathima Beevi  stays at GHSS Kottayam (KTM-1)  CANCELLED: T01 withdrew
+        T02  Biju Thomas    stays at GHSS Thrissur (TSR-1)  CANCELLED: T01 withdrew
+      After withdrawals: 1 granted, 3 cancelled.
+
+      """)
+    expect_printed(withdrawal("T06"), """
+      That teacher has no move to cancel.
+        T06  Rahim Kutty  stays at GHS Kalpetta (WYD-1)
+      They won't be offered a move.
+
+      """)
+    expect_printed(reoffer_list, """
+      Offer 2: 4 requests
+      Method                    Granted  First choices
+      Direct swaps (old)              2              1
+      Circles and chains (new)        4              2
+      The new list stands.
+      In all: 5 granted.
+
+      Group 2: a chain of 3, ending at a vacant post
+        T07  Deepa Varma   GHSS Tirur (TIR-1)     -> GHSS Thrissur (TSR-1)  Maths  choice 1  offer 2
+        T02  Biju Thomas   GHSS Thrissur (TSR-1)  -> GHSS Palakkad (PKD-1)  Maths  choice 2  offer 2
+        T04  Suresh Menon  GHSS Palakkad (PKD-1)  -> GHSS Kannur (KNR-1)    Maths  choice 2
+
+      Group 3: a swap
+        T03  Fathima Beevi  GHSS Kottayam (KTM-1)  -> GHSS Aluva (ALV-1)     Maths  choice 2  offer 2
+        T05  Anitha Joseph  GHSS Aluva (ALV-1)     -> GHSS Kottayam (KTM-1)  Maths  choice 1  offer 2
+
+      """)
+    expect_printed(withdrawal("T04"), """
+      This cancels 3 moves.
+        T04  Suresh Menon  stays at GHSS Palakkad (PKD-1)  CANCELLED: T04 withdrew
+        T02  Biju Thomas   stays at GHSS Thrissur (TSR-1)  CANCELLED: T04 withdrew
+        T07  Deepa Varma   stays at GHSS Tirur (TIR-1)     CANCELLED: T04 withdrew
+      After withdrawals: 2 granted, 3 cancelled.
+
+      """)
+    expect_printed(reoffer_list, "No more moves can be granted.\n")
+    expect_printed(show_list, """
+      7 requests
+      Method                    Granted  First choices
+      Direct swaps (old)              4              2
+      Circles and chains (new)        4              3
+      The new list stands.
+
+      Offer 2: 4 requests
+      Method                    Granted  First choices
+      Direct swaps (old)              2              1
+      Circles and chains (new)        4              2
+      The new list stands.
+      In all: 5 granted.
+      After withdrawals: 2 granted, 3 cancelled.
+
+      Group 2: a chain of 3, ending at a vacant post
+        T07  Deepa Varma   stays at GHSS Tirur (TIR-1)     CANCELLED: T04 withdrew
+        T02  Biju Thomas   stays at GHSS Thrissur (TSR-1)  CANCELLED: T04 withdrew
+        T04  Suresh Menon  stays at GHSS Palakkad (PKD-1)  CANCELLED: T04 withdrew
+
+      Group 3: a swap
+        T03  Fathima Beevi  GHSS Kottayam (KTM-1)  -> GHSS Aluva (ALV-1)     Maths  choice 2  offer 2
+        T05  Anitha Joseph  GHSS Aluva (ALV-1)     -> GHSS Kottayam (KTM-1)  Maths  choice 1  offer 2
+
+      Not granted
+        T01  Latha Nair   stays at GHSS Kollam (KLM-1)   WITHDRAWN
+        T06  Rahim Kutty  stays at GHS Kalpetta (WYD-1)  WITHDRAWN
+
+      """)
+  })
+}
+
+// A version without `reoffer` issued this, and nobody has withdrawn.
+const list_before_offers: [u8] = embed "../test/data/list_before_offers.json"
+
+test "an earlier version's list isn't offered again, even after a withdrawal" with scenarios {
+  refused = refusal(
+    1,
+    "list: an earlier version issued this list, so it may lack withdrawals or have vacancies "
+      + "that nobody declared, and its posts can't be offered again",
+  )
+
+  with_sample(() => {
+    write_file("list", list_before_offers)
+    expect run_command(reoffer_list) == refused and read_file_bytes("list") == list_before_offers
+
+    for id in ["T02", "T01"] {
+      expect run_command(withdrawal(id)).exit_code == 0
+      saved = read_file("list")
+      expect run_command(reoffer_list) == refused and read_file("list") == saved
+    }
+
+    expect teachers_with(run_command(show_list).stdout, "withdrew") == ["T02", "T01"]
+  })
+}

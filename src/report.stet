@@ -2,6 +2,7 @@
 import unicode
 import ./comparison { Counts, Method, Score }
 import ./groups { Group }
+import ./history { History, Offer, first_later_offer }
 import ./staffing { Staffing }
 import ./transfer_list { TransferList }
 
@@ -28,24 +29,14 @@ fn method_row(method: Method, score: Score) -> List<Text> {
 }
 
 pub fn list_text(list: TransferList) -> Text {
+  history = list.history else History {}
+  var text = counts_text(list.comparison.counts())
+  for index, offer in history.offers { text.add("\n{offer_counts_text(index, offer)}") }
+  if not list.cancelled_by.is_empty() { text.add("After withdrawals: {tally(list)}.\n") }
+  text.add(groups_text(list, _ => true))
+
   offered = list.offered
   withdrawn = Set.of(list.withdrawn)
-  var text = counts_text(list.comparison.counts())
-  if not list.cancelled_by.is_empty() { text.add("After withdrawals: {tally(list)}.\n") }
-
-  for index, numbered in list.numbered_groups() {
-    group = numbered else continue
-    text.add("\nGroup {index + 1}: {describe(group)}\n")
-    rows = group.teachers.map(who => {
-      if list.standing.is_moved(who) { return move_row(offered, who) }
-      var row = cancelled_row(list, who)
-      if withdrawn.has(who) and list.cancelled_by.get(who) != who { row.push(withdrawn_mark) }
-      row
-    })
-
-    text.add(unicode.format_table(rows, []))
-  }
-
   var refused = List<List<Text>>()
   for who, teacher in offered.round.teachers {
     if not teacher.wishes.is_empty() and not offered.is_moved(who) {
@@ -57,6 +48,42 @@ pub fn list_text(list: TransferList) -> Text {
 
   if not refused.is_empty() {
     text.add("\nNot granted\n{unicode.format_table(refused, [])}")
+  }
+
+  text
+}
+
+pub const no_offer_text = "No more moves can be granted.\n"
+
+pub fn latest_offer_text(list: TransferList) -> Text {
+  offers = (list.history else History {}).offers
+  latest = offers.last() else panic("an offer was just made")
+  moved = Set.of(latest.moved)
+  gained = groups_text(list, group => group.teachers.any(who => moved.has(who)))
+  offer_counts_text(offers.size - 1, latest) + gained
+}
+
+fn offer_counts_text(index: Int, offer: Offer) -> Text {
+  "Offer {first_later_offer + index}: {counts_text(offer.counts)}In all: {offer.total} granted.\n"
+}
+
+fn groups_text(list: TransferList, is_shown: fn(Group) -> Bool) -> Text {
+  offer_numbers = (list.history else History {}).offer_numbers()
+  withdrawn = Set.of(list.withdrawn)
+  var text = ""
+  for index, numbered in list.numbered_groups() {
+    group = numbered else continue
+    if not is_shown(group) { continue }
+
+    text.add("\nGroup {index + 1}: {describe(group)}\n")
+    rows = group.teachers.map(who => {
+      if list.standing.is_moved(who) { return move_row(list.standing, who, offer_numbers.get(who)) }
+      var row = cancelled_row(list, who)
+      if withdrawn.has(who) and list.cancelled_by.get(who) != who { row.push(withdrawn_mark) }
+      row
+    })
+
+    text.add(unicode.format_table(rows, []))
   }
 
   text
@@ -88,14 +115,16 @@ fn describe(group: Group) -> Text {
 }
 
 // A row's first cell is empty, to indent it.
-fn move_row(staffing: Staffing, who: Size) -> List<Text> {
+fn move_row(staffing: Staffing, who: Size, later_offer: Int?) -> List<Text> {
   teacher = staffing.round.teachers[who]
   place = staffing.places[who]
   choice = staffing.choice_granted(who) else panic("a teacher only moves to a requested school")
   from = post_text(staffing, teacher.own_post)
   to = post_text(staffing, place)
   subject = staffing.round.posts[place].subject
-  ["", teacher.id, teacher.name, from, "-> {to}", subject, "choice {choice}"]
+  var row: List<Text> = ["", teacher.id, teacher.name, from, "-> {to}", subject, "choice {choice}"]
+  if later_offer is some(number) { row.push("offer {number}") }
+  row
 }
 
 fn staying_row(staffing: Staffing, who: Size) -> List<Text> {
