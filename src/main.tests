@@ -178,6 +178,7 @@ test "a file that's cut off inside a letter is a mistake, whichever command read
     command = each(
       "show --list cut",
       "withdraw T01 --list cut",
+      "reoffer --list cut",
       "compare cut teachers",
       "issue posts cut --list list",
     )
@@ -791,5 +792,89 @@ test "an earlier version's list isn't offered again, even after a withdrawal" wi
     }
 
     expect teachers_with(run_command(show_list).stdout, "withdrew") == ["T02", "T01"]
+  })
+}
+
+// T01's withdrawal has cancelled a circle, so an offer would grant more moves.
+fn with_freed_posts(scene: fn()) {
+  with_network(district_posts, district_teachers, () => {
+    expect run_command(withdrawal("T01")).exit_code == 0
+    scene()
+  })
+}
+
+test "an offer reads no sheet, and the clock doesn't change it" with scenarios {
+  with_freed_posts(() => {
+    write_file("other", read_file("list") else panic("it was just issued"))
+    expected = run_command("reoffer --list other")
+    expect expected.stdout.starts_with("Offer 2: 5 requests")
+
+    write_file("posts", "")
+    write_file("teachers", "")
+    set_clock(each("1980-01-01T00:00:00Z", "2090-01-01T00:00:00Z"))
+    expect run_command(reoffer_list) == expected and read_file("list") == read_file("other")
+  })
+}
+
+test "an offer that grants nothing leaves the file as it was typed" with scenarios {
+  with_issued_list(() => {
+    saved = " " + (read_file("list") else panic("it was just issued"))
+    write_file("list", saved)
+    expect_printed(reoffer_list, "No more moves can be granted.\n")
+    expect read_file("list") == saved
+  })
+}
+
+test "an offer that fails changes nothing" with scenarios {
+  with_freed_posts(() => {
+    saved = read_file("list")
+    expect run_command("reoffer --list gone") == refusal(2, "gone: no such file or folder")
+    expect read_file("gone") is none
+
+    OldModule.pair_ranked.answer_next([Swap { senior: 0, junior: 1 }])  // T01 has withdrawn.
+    expect run_command(reoffer_list)
+      == refusal(3, "Direct swaps (old) made a list that breaks a rule")
+
+    OldModule.pair_ranked.answer_next([Swap { senior: 1, junior: 7 }])
+    expect run_command(reoffer_list) == refusal(3, "the old module gave a wrong answer about swaps")
+    expect read_file("list") == saved
+  })
+}
+
+test "an offer is saved even if its output is lost" with scenarios {
+  with_freed_posts(() => {
+    process = start_command(reoffer_list)
+    process.close_output()
+    expect process.wait_for_exit(1m) == 4
+    expect run_command(show_list).stdout.contains("Offer 2: 5 requests")
+  })
+}
+
+test "whatever fails, an offer is saved whole or not at all" with scenarios {
+  with_freed_posts(() => check_all_or_nothing(reoffer_list, reads: [show_list]))
+}
+
+test "an offer and another command at once act as if one came after the other" with scenarios {
+  // T04 has a move that the offer builds on, and T06 has none yet.
+  rival = each(reoffer_list, show_list, "withdraw T04 --list list", "withdraw T06 --list list")
+  with_freed_posts(() => check_concurrent(reoffer_list, rival, reads: [show_list]))
+}
+
+test "a withdrawal isn't lost to an offer that begins while it's being saved" with scenarios {
+  with_freed_posts(() => check_concurrent(withdrawal("T06"), reoffer_list, reads: [show_list]))
+}
+
+test "a damaged list is offered again or is refused as a mistake" (at: u16, byte: u8)
+    with scenarios {
+  with_freed_posts(() => {
+    for command in [reoffer_list, "withdraw T06 --list list"] { _ = run_command(command) }
+    var contents = read_file_bytes("list") else panic("it was just written")
+    contents[Int(at) % contents.size] = byte
+    write_file("list", contents)
+
+    result = run_command(reoffer_list)
+    is_refused = not result.stderr.is_empty()
+    expect result.exit_code == if is_refused { 1 } else { 0 }
+    expect result.stdout.is_empty() == is_refused
   })
 }

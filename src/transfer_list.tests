@@ -136,3 +136,23 @@ test "a list with any digit changed is refused or printed, and never crashes" {
     }
   }
 }
+
+test "a list with offers and any digit changed is refused or used, and never crashes" {
+  var original = list_for(round_of("A B C D", "A>D B>D C>D D>ABC"))
+  _ = original.withdraw(0)
+  expect original.reoffer()
+  _ = original.withdraw(1)
+  saved = original.encode().into_bytes()
+  for position, byte in saved {
+    if not byte.is_digit() { continue }
+    for digit in "012349".bytes {
+      var contents = copy saved
+      contents[position] = digit
+      var list = TransferList.decode(contents) catch Damaged(_) { continue }
+      expect report.list_text(list).starts_with("4 requests")
+      if list.reoffer() {
+        expect report.latest_offer_text(list).starts_with("Offer 3: ")
+      }
+    }
+  }
+}
