@@ -1,0 +1,241 @@
+// Compares runs of offers and withdrawals with a model of an office that keeps its list on paper.
+import random
+import ./comparison { Comparison }
+import ./report
+import ./round { Member, Round }
+import ./samples { random_round }
+import ./search
+import ./transfer_list { TransferList }
+
+data Row { who: Size, post: Size, offer: Int, cause: Size? = none }
+
+type Office {
+  round: Round,
+  groups: List<List<Row>> = [],  // by number, and empty once they're gone
+  withdrawn: Set<Size> = Set(),
+  offer_count: Int = 0,
+  counts: Text = "",  // as they were printed
+}
+
+fn Office.rows(self) -> List<Row> { @groups.flat_map(rows => copy rows) }
+
+fn Office.standing(self) -> List<Row> { @rows().filter(row => row.cause is none) }
+
+fn Office.own_post(self, who: Size) -> Size { @round.teachers[who].own_post }
+
+fn Office.places(self) -> List<Size> {
+  var places = @round.own_posts()
+  for row in @standing() { places[row.who] = row.post }
+  places
+}
+
+// A move is cancelled if its teacher withdrew, or if its post's holder is staying.
+fn Office.withdraw(edit self, who: Size) {
+  _ = @withdrawn.add(who)
+  for _ in 0..@standing().size {
+    places = @places()
+    for edit rows in @groups {
+      for edit row in rows {
+        is_blocked = places.count(place => place == row.post) > 1
+        if row.cause is none and (row.who == who or is_blocked) { row.cause = who }
+      }
+    }
+  }
+}
+
+// Edits the sheets by hand, down to those who take part and the posts on offer. Returns those
+// teachers, and both methods' lists for them.
+fn Office.second_list(self) -> (List<Size>, Comparison) {
+  places = @places()
+  takers = List.filled_by(places.size, who => Size(who)).filter(who => {
+    has_wish = not @round.teachers[who].wishes.is_empty()
+    has_wish and places[who] == @own_post(who) and not @withdrawn.has(who)
+  })
+
+  posts = takers.map(who => @own_post(who))
+    + List.filled_by(@round.posts.size, post => Size(post)).filter(post => not places.has(post))
+  round = Round {
+    posts: posts.map(post => @round.posts[post]),
+    teachers: List.filled_by(takers.size, at => Member {
+      ..@round.teachers[takers[at]],
+      own_post: at,
+    }),
+  }
+
+  (takers, Comparison.checked(round, round.swap_again(), search.follow_wishes(round)))
+}
+
+// Writes in an offer's moves, given everyone's post after it.
+fn Office.add_moves(edit self, after: [Size]) {
+  before = @places()
+  @offer_count += 1
+  var new = List.filled_by(after.size, who => Row { who, post: after[who], offer: @offer_count })
+  new.retain(row => row.post != before[row.who])
+
+  for index in 0..@groups.size {
+    @groups[index] = @with_followers(@groups[index].filter(row => row.cause is none), edit new)
+  }
+
+  while not new.is_empty() {
+    var rows: List<Row> = [new.remove(0)]
+    while new.find_where(row => @own_post(row.who) == rows[rows.size - 1].post) is some(next) {
+      rows.push(new.remove(next))
+    }
+
+    @groups.push(@with_followers(rows, edit new))
+  }
+}
+
+fn Office.with_followers(self, take rows: List<Row>, edit new: List<Row>) -> List<Row> {
+  if rows.is_empty() { return rows }
+  while new.find_where(row => row.post == @own_post(rows[0].who)) is some(follower) {
+    rows.insert(0, new.remove(follower))
+  }
+
+  rows
+}
+
+fn Office.post_text(self, post: Size) -> Text {
+  "{@round.posts[post].school} ({@round.posts[post].id})"
+}
+
+fn Office.staying_line(self, who: Size, cause: Size?) -> Text {
+  teacher = @round.teachers[who]
+  var line = "{teacher.id} {teacher.name} stays at {@post_text(teacher.own_post)}"
+  if cause is some(other) { line.add(" CANCELLED: {@round.teachers[other].id} withdrew") }
+  if @withdrawn.has(who) and cause != who { line.add(" WITHDRAWN") }
+  line + "\n"
+}
+
+fn Office.line(self, row: Row) -> Text {
+  if row.cause is not none { return @staying_line(row.who, row.cause) }
+  teacher = @round.teachers[row.who]
+  post = @round.posts[row.post]
+  wish = teacher.wishes.find(post.school) else panic("nobody asked for this move")
+  move = "{@post_text(teacher.own_post)} -> {@post_text(row.post)} {post.subject} choice {wish + 1}"
+  "{teacher.id} {teacher.name} {move}{if row.offer > 1 { " offer {row.offer}" } else { "" }}\n"
+}
+
+// Returns the groups that have a row from this offer or a later one.
+fn Office.groups_text(self, since: Int) -> Text {
+  var text = ""
+  for index, rows in @groups {
+    if not rows.any(row => row.offer >= since) { continue }
+    is_circle = rows[rows.size - 1].post == @own_post(rows[0].who)
+    heading = match (is_circle, rows.size) {
+      (true, 2) => "a swap"
+      (true, size) => "a circle of {size}"
+      (false, 1) => "a move to a vacant post"
+      (false, size) => "a chain of {size}, ending at a vacant post"
+    }
+
+    text.add("\nGroup {index + 1}: {heading}\n{rows.map(row => @line(row)).join("")}")
+  }
+
+  text
+}
+
+fn Office.shown(self) -> Text {
+  var text = copy @counts, refused = ""
+  granted = @standing().size
+  cancelled = @rows().size - granted
+  if cancelled > 0 {
+    text.add("After withdrawals: {granted} granted, {cancelled} cancelled.\n")
+  }
+
+  for who, teacher in @round.teachers {
+    if not teacher.wishes.is_empty() and not @rows().any(row => row.who == who) {
+      refused.add(@staying_line(who, none))
+    }
+  }
+
+  text + @groups_text(1) + if refused.is_empty() { "" } else { "\nNot granted\n{refused}" }
+}
+
+// Returns the lines, without the spaces that line up their columns.
+fn plain_lines(text: Str) -> List<Text> { text.lines().map(line => line.words().list().join(" ")) }
+
+fn expect_offer(edit list: TransferList, edit office: Office) {
+  (takers, second) = office.second_list()
+  winner = second.winning_list()
+  expect list.reoffer() == (winner.granted() > 0)
+  if winner.granted() == 0 { return }
+
+  // Those who take part get the second list's schools, and everyone else keeps their very post.
+  posts = office.round.posts
+  before = office.places()
+  after = list.standing.places
+  for who, place in after {
+    match takers.find(who) {
+      some(at) => expect posts[place].school == winner.round.posts[winner.places[at]].school
+      none => expect place == before[who]
+    }
+  }
+
+  office.add_moves(after)
+  if second.winner() is :circles { expect_short_groups(office) }
+
+  total = "In all: {office.standing().size} granted.\n"
+  counts = "Offer {office.offer_count}: {report.counts_text(second.counts())}{total}"
+  office.counts.add("\n{counts}")
+  expect plain_lines(report.latest_offer_text(list))
+    == plain_lines(counts + office.groups_text(office.offer_count))
+}
+
+fn Office.job(self, post: Size) -> Text {
+  "{@round.posts[post].school} {@round.posts[post].subject}"
+}
+
+fn expect_short_groups(office: Office) {
+  held = office.round.own_posts()
+  filled = office.places()
+  idle = List
+    .filled_by(office.round.posts.size, post => Size(post))
+    .filter(post => not held.has(post) and not filled.has(post))
+    .map(post => office.job(post))
+  for rows in office.groups {
+    new = rows.filter(row => row.offer == office.offer_count)
+    expect Set.of(new.map(row => office.job(row.post))).size == new.size
+    expect not new.any(row => held.has(row.post) and idle.has(office.job(row.post)))
+  }
+}
+
+// Returns the list that's left after 16 steps, each an offer or a withdrawal.
+fn expect_model(seed: u64, post_count: Size, school_count: Size) -> TransferList {
+  var rng = random.new(seed)
+  round = random_round(seed, post_count, school_count)
+
+  // A list of swaps leaves more for later offers to do.
+  circled = if rng.below(3) == 0 { round.own_posts() } else { search.follow_wishes(round) }
+  comparison = Comparison.checked(round, round.swap_again(), circled)
+  var list = TransferList.issue(comparison)
+  var office = Office { round, counts: report.counts_text(comparison.counts()) }
+  office.add_moves(list.standing.places)
+
+  for _ in 0..16 {
+    if round.teachers.is_empty() or rng.below(3) == 0 {
+      expect_offer(edit list, edit office)
+    } else {
+      who = rng.below(round.teachers.size)
+      _ = list.withdraw(who)
+      office.withdraw(who)
+    }
+
+    list = TransferList.decode(list.encode())
+    expect list.standing.places == office.places()
+    expect plain_lines(report.list_text(list)) == plain_lines(office.shown())
+  }
+
+  list
+}
+
+test "runs of offers and withdrawals match the model" {
+  var offers = List<Offer>()
+  for seed in 0..300 {
+    list = expect_model(u64(seed), seed % 60, 3 + seed % 7)
+    offers.extend((list.history else panic("the list is new")).offers)
+  }
+
+  // The runs are busy enough to show something.
+  expect offers.size > 300 and offers.any(offer => offer.counts.winner is :swaps)
+}
