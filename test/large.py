@@ -74,3 +74,17 @@ assert re.search(rf"Circles and chains \(new\) +{granted} ", issued) and granted
 # Everyone in a group depends on its last teacher.
 assert run("withdraw", longest[-1]).startswith(f"This cancels {len(longest)} moves.")
 assert checked_groups(run("show")) == [[] if group is longest else group for group in groups]
+
+# Some teachers withdraw, with a move or without, and then the freed posts are offered again.
+unmoved = sorted(set(own_post) - {teacher for group in groups for teacher in group})
+withdrawn = [longest[-1], *(group[-1] for group in rng.sample(groups, 3)), *rng.sample(unmoved, 2)]
+for teacher in withdrawn[1:]:
+    run("withdraw", teacher)
+standing = set(MOVE.findall(run("show")))
+added = set(MOVE.findall(run("reoffer"))) - standing
+shown = run("show")
+print(f"the offer added {len(added)} moves to {len(standing)}")
+assert added and set(MOVE.findall(shown)) == standing | added
+assert f"In all: {sum(map(len, checked_groups(shown)))} granted." in shown
+assert not set(withdrawn) & {teacher for teacher, _, _ in standing | added}
+assert run("reoffer") == "No more moves can be granted.\n"
