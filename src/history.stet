@@ -44,11 +44,23 @@ pub fn History.number_groups(self, groups: [Group]) -> List<Group?> {
 
   var positions = Map<Size, Size>()
   for position, end in @group_ends {
+    invariant every teacher, at in positions { at < position and @group_ends[at] == teacher }
+
     if end is some(teacher) { positions[teacher] = position }
   }
 
   var numbered = List<Group?>.filled(@group_ends.size, none)
-  for group in groups {
+  for done, group in groups {
+    invariant numbered.size >= @group_ends.size
+    invariant every teacher, at in positions {
+      at < @group_ends.size and @group_ends[at] == teacher and numbered[at] is none
+    }
+
+    invariant every who: Size {
+      numbered.count(slot => slot is some(each) and each.teachers.has(who))
+        == groups[..done].count(each => each.teachers.has(who))
+    }
+
     match positions.swap_remove(group.last_teacher()) {
       some(position) => numbered[position] = group
       none => numbered.push(group)

@@ -59,6 +59,18 @@ spec fn first_cause(offered: Staffing, withdrawn: [Size], who: Int) -> Size? {
   if depends_on(offered, who, last) { last } else { none }
 }
 
+// No move depends on a teacher who's staying, so their withdrawal cancels nothing.
+proof fn nothing_is_cancelled(offered: Staffing, withdrawn: [Size]) {
+  require every who in withdrawn { stays(offered, who) }
+  claim every who in 0..offered.places.size {
+    stays(offered, who) or first_cause(offered, withdrawn, who) is none
+  } by {
+    if first_cause(offered, withdrawn, who) is some(cause) {
+      dependence.dependents_stay(offered, offered, who, cause)
+    }
+  }
+}
+
 // Each withdrawal is by a teacher in the round, who hadn't withdrawn before.
 spec fn are_possible(offered: Staffing, withdrawn: [Size]) -> Bool {
   every at in 0..withdrawn.size {
@@ -155,7 +167,15 @@ pub fn TransferList.reoffer(edit self) -> Bool {
     if @standing.is_moved(last) { last } else { none }
   })
 
+  spec before = @standing
   @standing.add_moves(added)
+
+  // Those who have a move or have withdrawn had no wish in this round, so they're where they were.
+  prove every who in 0..before.places.size {
+    if not stays(before, who) or @withdrawn.has(who) { @standing.places[who] == before.places[who] }
+  }
+
+  proof nothing_is_cancelled(@standing, @withdrawn)
   history.offers.push(Offer {
     counts: comparison.counts(),
     total: @standing.granted(),
