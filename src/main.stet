@@ -5,13 +5,14 @@ import system
 import time
 import ./comparison { Comparison, Unsafe }
 import ./dependence { stays }
+import ./offer
 import ./old_module { OldModule }
 import ./report
 import ./roster { Mistake, Teacher }
 import ./round { WrongAnswer, has_id, is_of_sheets }
 import ./search
 import ./staffing { Staffing, fills_only_free_posts }
-import ./transfer_list { IssuedEarlier, TransferList, disturbs_nobody, is_file_of }
+import ./transfer_list { IssuedEarlier, TransferList, adds_winner, disturbs_nobody, is_file_of }
 
 // Arranges teacher transfers in circles and vacancy chains.
 type Command =
@@ -225,13 +226,14 @@ fn withdraw(id: Str, file: cli.File) -> Text {
   notice
 }
 
-spec fn records_offer(before: [u8], after: [u8]) -> Bool {
+spec fn records_offer(before: [u8], after: [u8], comparison: Comparison) -> Bool {
   any was: TransferList {
     any now: TransferList {
       is_file_of(before, was)
         and is_file_of(after, now)
         and was.history is not none
         and disturbs_nobody(was, now)
+        and adds_winner(was, now, comparison)
     }
   }
 }
@@ -243,7 +245,11 @@ fn reoffer(file: cli.File) -> Text {
 
   var notice = ""
   io.update(file.path(), contents => {
-    claim if succeeds { contents is some(before) and records_offer(before, result) }
+    claim if succeeds {
+      contents is some(before) and any offer.run_both_methods(_, _) returned comparison {
+        records_offer(before, result, comparison)
+      }
+    }
 
     saved = contents else fail io.error(file.path(), :missing)
     var list = decode_list(file, saved)

@@ -129,6 +129,11 @@ pub fn TransferList.issue(take comparison: Comparison) -> TransferList {
 // Returns the group that has each number, with the moves that were cancelled since the latest
 // offer.
 pub fn TransferList.numbered_groups(self) -> List<Group?> {
+  claim every who in 0..@offered.places.size {
+    result.count(slot => slot is some(group) and group.teachers.has(who))
+      == if stays(@offered, who) { 0 } else { 1 }
+  }
+
   found = groups.find_groups(@offered.round.own_posts(), @offered.places)
   (@history else History {}).number_groups(found)
 }
@@ -144,6 +149,12 @@ pub spec fn disturbs_nobody(was: TransferList, now: TransferList) -> Bool {
     }
 }
 
+// Both methods ran on those who take part, and the moves of the one that grants more were added.
+pub spec fn adds_winner(was: TransferList, now: TransferList, comparison: Comparison) -> Bool {
+  is_round_after(comparison.swaps.round, was.standing, was.withdrawn)
+    and now.standing.places == comparison.winning_list().places
+}
+
 // Adds the moves of the method that grants more. Returns false if neither grants any.
 pub fn TransferList.reoffer(edit self) -> Bool {
   claim disturbs_nobody(old self, self)
@@ -151,8 +162,7 @@ pub fn TransferList.reoffer(edit self) -> Bool {
   claim if old @history is none { fails IssuedEarlier }
   claim if succeeds {
     any offer.run_both_methods(_, _) returned comparison {
-      is_round_after(comparison.swaps.round, old @standing, @withdrawn)
-        and @standing.places == comparison.winning_list().places
+      adds_winner(old self, self, comparison)
         and result == (comparison.winning_list().granted() > 0)
     }
   }
