@@ -15,6 +15,7 @@ Building needs Python 3.11 or later and a C compiler. Ship the whole of out/, wh
     out/transfers compare sample/posts.csv sample/teachers.csv
     out/transfers issue sample/posts.csv sample/teachers.csv --list out/june.json
     out/transfers withdraw T05 --list out/june.json
+    out/transfers reoffer --list out/june.json
     out/transfers show --list out/june.json
 
 `compare` only prints the counts. `issue` also saves the list in a new file, and prints its groups:
@@ -32,7 +33,17 @@ Building needs Python 3.11 or later and a C compiler. Ship the whole of out/, wh
     …
 
 Each teacher takes the post on the next line. So `withdraw` cancels a whole circle, or in a chain
-that teacher's move and those above it.
+that teacher's move and those above it. Record a withdrawal even if the teacher has no move, so that
+they won't be offered one.
+
+`reoffer` runs both methods again, for the teachers who have a wish, have no move and haven't withdrawn.
+It offers their own posts and every post that's empty once the standing moves are made, and changes no
+move that stands. It reads no sheet, and can be run as often as you like. It saves the new moves in the
+same file, clears the cancelled rows out of the groups, and prints the groups that gained a move. A later
+offer's rows end with `offer 2`, `offer 3` and so on.
+
+`reoffer` refuses a list from a version that didn't have it, though `show` and `withdraw` still open
+one. Those versions can't open a list that this one issued.
 
 The two sheets are UTF-8 CSV files, and may have other columns too.
 
@@ -48,36 +59,47 @@ refused if it's neither or both. Without a `vacant` column, no post is vacant.
 A joining date is refused if its year is before 1950, or after the current year by the computer's clock,
 in UTC. A wrong date within those years isn't noticed, and counts for seniority.
 
-The exit code is 1 for a mistake in a sheet, a list or a teacher's id, and 2 for a wrong command line
-or a file that can't be read or written. It's 3 if a method's answer can't be used. It's 4 if the
-output was lost, and then the list or the withdrawal has still been saved.
+The exit code is 1 for a mistake in a sheet, a list or a teacher's id, or for a list that `reoffer`
+refuses. It's 2 for a wrong command line or a file that can't be read or written, and 3 if a method's
+answer can't be used. It's 4 if the output was lost, and then the list, the withdrawal or the offer has
+still been saved.
 
-A made-up network of 20,000 teachers takes about a second, and one of 200,000 takes 10 to 20.
+A made-up network of 20,000 teachers takes about a second, and one of 200,000 takes 10 to 20. An
+offer after a few withdrawals takes about a third as long.
 
 ## What's proved, checked and tested
-**Checked on every run.** Both methods' lists, and any list that's read from a file, are refused unless
-nobody moves to a school that they didn't request, no post has two teachers, and everyone is qualified
-for their post. The check is proved to accept exactly those lists, for a roster that obeys the same
-rules before anyone moves. "Qualified" means what the Python module said when the list was issued.
+**Checked on every run.** Both methods' lists, at the issue and at each offer, and any list that's read
+from a file, are refused unless nobody moves to a school that they didn't request, no post has two
+teachers, and everyone is qualified for their post. The check is proved to accept exactly those lists,
+for a roster that obeys the same rules before anyone moves. In a later offer, the same check refuses a
+method's list if it moves anyone who takes no part. "Qualified" means what the Python module said when
+the list was issued.
 
 **Proved.**
 - **The check is about the real roster.** Each row of the sheets is one post or one teacher, who has
   the post and the wishes that the row names. Ranking neither adds nor drops a teacher, and each keeps
   their own post and wishes. The old module's answers are applied to the teachers that they were about.
-- **No occupied post is given away.** In a new list, before or after withdrawals, whoever moves goes to
-  a post whose row says that it's vacant, or whose holder moves out. No row holds a post that's marked
-  vacant.
-- The old module is never asked to rank or pair a teacher whose joining year is outside those allowed.
+- **No occupied post is given away.** In a new list, after any offers and withdrawals, whoever moves
+  goes to a post whose row says that it's vacant, or whose holder moves out. No row holds a post that's
+  marked vacant.
+- The old module is never asked to rank or pair a teacher from the sheets whose joining year is outside
+  those allowed. A later offer gives it no joining dates.
 - Spellings that count as the same are one school or one subject among the posts, and no two teachers
   have the same id. A misspelled name counts as a different one.
 - A new list starts as the old method's if that grants more requests, and otherwise as the new method's.
-- **Withdrawals.** A list is always the one that was issued, less exactly the moves that depend on a
-  teacher who withdrew. Each cancelled move is put down to the first withdrawal that it depended on. The
-  three rules above still hold.
-- **Saving.** A list reads back as it was saved, with its withdrawals. `issue` saves the list that it
-  worked out. `withdraw` saves the list that it read, with every earlier withdrawal and with the teacher
-  that it names staying. Neither prints its answer until the save has succeeded, and nothing else writes
-  a file.
+- **Withdrawals.** A list is always the one that the issue or its latest offer left, less exactly the
+  moves that depend on a teacher who withdrew. Each cancelled move is put down to the first withdrawal
+  that it depended on. Every withdrawal is recorded, and that teacher is in their own post from then on.
+- **Offers.** Both methods are given the wishes of just those who take part. What's added is the old
+  method's moves if it grants more, and otherwise the new method's. If they pass the check, no standing
+  move changes, and nobody who withdrew moves. An offer that grants nothing or fails leaves the list as
+  it was, and a list from an earlier version gets none.
+- The three rules of the check hold for the whole list after any run of offers and withdrawals.
+- **Saving.** A list reads back as it was saved, with its offers and withdrawals. `issue` saves the
+  list that it worked out. `withdraw` saves the list that it read, with every earlier offer and
+  withdrawal and with the teacher that it names staying. `reoffer` saves the list that it read, with
+  every withdrawal and standing move, and with the winning method's moves added. None prints its answer
+  until the save has succeeded, and nothing else writes a file.
 - **Groups.** Every move is in exactly one group, which is a whole circle or a whole chain, and no group
   waits for another. Shortening the groups changes nobody's school or subject.
 
@@ -90,11 +112,11 @@ rules before anyone moves. "Qualified" means what the Python module said when th
 - They end before the text that's printed, and at the standard library's calls that save a file.
 - They don't say that a fair roster is accepted, or that a command ends without a crash.
 - A saved list is checked against the roster that's in its file. An edit by hand that keeps the rules,
-  such as deleting a withdrawal or adding a wish, isn't noticed.
+  such as deleting a withdrawal, adding a wish or changing an offer's counts, isn't noticed.
 
 **Only tested.**
 - The old module's eligibility, ranking and swaps. They're compared with models on drawn networks,
-  through the same calls that the command makes.
+  through the same calls that the command makes. In a later offer it pairs as it does from the sheets.
 - That fair sheets are accepted, that mistakes are refused, and that no move depends on how a post, a
   school or a subject is typed.
 - That the search respects seniority and finds each teacher's best school. It's compared with trying
@@ -102,6 +124,9 @@ rules before anyone moves. "Qualified" means what the Python module said when th
   time is limited on twelve shapes of network, each with 40,000 posts in one subject.
 - That groups are as short as NOTES.md says and in its order, and that the printed lines and counts are
   right.
+- That an offer gives the schools and counts that a second list would, from sheets cut down by hand to
+  those who take part. That, the groups' numbers and what `show` and `reoffer` print are compared with a
+  model on 300 runs of offers and withdrawals.
 - That a list from an earlier version reads as it did, and that the clock changes no list.
 - That a save survives crashes, disk faults and commands that run at once.
 
