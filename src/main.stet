@@ -5,6 +5,7 @@ import system
 import time
 import ./comparison { Comparison, Unsafe }
 import ./dependence { stays }
+import ./history { History }
 import ./offer
 import ./old_module { OldModule }
 import ./report
@@ -154,6 +155,7 @@ fn unsafe_list(list: Unsafe) -> Failure {
 fn issue(posts: cli.File, teachers: cli.File, file: cli.File) -> TransferList {
   claim if succeeds {
     result.withdrawn.is_empty()
+      and result.history == History {}
       and (any run_both_methods(from_posts, from_teachers) returned comparison {
         from_posts == posts and from_teachers == teachers and result.comparison == comparison
       })

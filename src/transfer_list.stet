@@ -159,6 +159,7 @@ pub spec fn adds_winner(was: TransferList, now: TransferList, comparison: Compar
 pub fn TransferList.reoffer(edit self) -> Bool {
   claim disturbs_nobody(old self, self)
   claim if fails or not result { self == old self }
+  claim if succeeds and result { @offered == @standing and @cancelled_by.is_empty() }
   claim if old @history is none { fails IssuedEarlier }
   claim if succeeds {
     any offer.run_both_methods(_, _) returned comparison {
