@@ -1,7 +1,7 @@
 # Notes
 
 ## Open questions about the spec
-None.
+- The ticket has `reinstate` restore a withdrawal's moves "at any time", but a later offer may have given away their posts or moved their teachers. Restoring those would break rule 2 or undo a promised move. So the moves that stand are kept, and only the rest are restored. Should a mistaken withdrawal ever outrank a later offer?
 
 ## Rules that must always hold
 1. I'm never moved to a school that I didn't request. If I'm not moved, I keep my own post.
@@ -10,11 +10,12 @@ None.
 4. The old list stands if it grants more requests, so neither the issue nor a later offer grants fewer than swaps would.
 5. In the new method, I miss a school only if there's no way to get me there without a senior teacher doing worse. A later offer applies this to the teachers who take part and the posts on offer.
 6. A group can move without waiting for any other group, and every move is in exactly one group.
-7. An issued list, or a withdrawal that was confirmed, is never lost. A list that an earlier version issued reads as it did, with its withdrawals.
+7. An issued list is never lost, and a withdrawal that was confirmed leaves it only when `reinstate` names that teacher. A list that an earlier version issued reads as it did, with its withdrawals.
 8. In a new list, I'm only moved into a post that the office declared vacant, or whose holder moves out in that list.
 9. No teacher is ranked by a joining date whose year is before 1950, or after the current year in UTC. The clock decides nothing else.
 10. An offer never changes or cancels a move that stands, even if a school that its teacher prefers now goes to a junior.
-11. Once I've withdrawn, no offer moves me, even if I had no move when I withdrew.
+11. Once I've withdrawn, nothing moves me until I'm reinstated, even if I had no move when I withdrew.
+12. If I withdraw and am reinstated straight away, the list shows just as it did before I withdrew.
 
 ## Other rules
 - A request is one teacher with at least one wish. It's granted if they move to any school that they listed.
@@ -33,13 +34,19 @@ None.
 - A later offer shortens groups only among its own moves, so a group may have two moves to the same school and subject from different offers. It takes a post that nobody held at issue before an equal one that somebody leaves. Among posts that somebody leaves, it has no preference.
 - Only posts in the same subject are exchanged to shorten groups. So a teacher may wait for a colleague while a post in their other subject is vacant at that school.
 - A circle has no largest size, so in a large network one withdrawal can cancel many moves.
-- Groups are numbered by their most senior teachers, and keep their numbers after withdrawals and offers. A cancelled move stays in its group, marked with who withdrew, until the next offer clears it out. A group with no move left then disappears, and its number is never used again.
+- Groups are numbered by their most senior teachers, and keep their numbers after withdrawals and offers. A cancelled move stays in its group, marked with who withdrew, until the next offer clears it out. A group with no move left then disappears, and its number is never used for another group.
 - New moves that lead to a post which a standing move leaves join that move's group, at the top. Other new groups are numbered on from the highest number ever used.
 - A withdrawal from a chain cancels only that move and those behind it. The moves nearer the vacancy stand.
 - The methods are compared at the issue, which is offer 1, and at each later offer. A withdrawal by itself offers nothing to anyone.
-- A later offer is for the teachers who have a wish, have no standing move and have never withdrawn. The posts on offer are their own, and those that are empty once the standing moves are made. Wishes, seniority and qualifications are as at issue.
+- A later offer is for the teachers who have a wish, have no standing move and haven't withdrawn, or have been reinstated. The posts on offer are their own, and those that are empty once the standing moves are made. Wishes, seniority and qualifications are as at issue.
 - An offer that grants nothing doesn't count as one, and leaves the file as it was, with its cancelled rows.
-- A withdrawal can't be undone. One by a teacher who has no move, or no longer has one, is recorded too, even in a list that an earlier version issued. A second one by the same teacher succeeds and changes nothing.
+- A withdrawal by a teacher who has no move, or no longer has one, is recorded too, even in a list that an earlier version issued. A second one by the same teacher succeeds and changes nothing.
+- A teacher who's reinstated counts as not having withdrawn, and may withdraw again. `reinstate` runs no method, isn't an offer, and leaves each offer's counts and total as first printed.
+- A cancelled move is restored, with the post, group and offer number that it had, when the last withdrawal that it depends on is taken back. Until then it stays cancelled, and is put down to the first of those that are left.
+- A reinstatement never changes or cancels a move that stands. So a move that an offer has cleared out is restored only if its teacher has no standing move, and its post is empty or is left by another restored move. Otherwise it's gone for good, though its teacher may take part in later offers. If a teacher has two moves to restore, the one that was cancelled last comes first.
+- A restored move to a post that somebody leaves is in that teacher's group, even if a later offer has put them in another one.
+- If a restored move needs the teacher or the post of a cancelled row, that group's cancelled rows are cleared out, as an offer would clear them.
+- A version without `reinstate` kept no record of a later offer's move once another offer had cleared it out, so that move can't be restored. The issue's moves can be.
 - "After withdrawals" counts every standing move as granted, and as cancelled only those since the latest offer. It's left out if there are none of those.
 - `show` gives each offer's counts and total as first printed. "Not granted" has everyone with a wish and no row in a group. The row of a teacher who withdrew ends with WITHDRAWN, unless it names them as the cause. A teacher with no wish has no row, even if they withdrew.
 - `reoffer` refuses a list that a version without `reoffer` issued, even after further withdrawals, since it may lack withdrawals or have vacancies that nobody declared.
