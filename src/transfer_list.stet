@@ -269,6 +269,26 @@ pub fn TransferList.withdraw(edit self, who: Size) -> List<Size> {
   cancelled
 }
 
+// Takes back a withdrawal, and returns the teachers whose moves that restores.
+pub fn TransferList.reinstate(edit self, who: Size) -> List<Size> {
+  require @withdrawn.has(who)
+
+  before = copy @standing.places
+  @replay(@offered, @withdrawn.filter(other => other != who))
+  List
+    .filled_by(before.size, teacher => Size(teacher))
+    .filter(teacher => @standing.places[teacher] != before[teacher])
+}
+
+// Starts again from these moves, and makes these withdrawals in order.
+fn TransferList.replay(edit self, take offered: Staffing, withdrawn: [Size]) {
+  @standing = offered
+  @offered = offered
+  @withdrawn = []
+  @cancelled_by = Map()
+  for who in withdrawn { _ = @withdraw(who) }
+}
+
 spec fn saved_form(list: TransferList) -> Saved {
   Saved {
     round: list.comparison.swaps.round,

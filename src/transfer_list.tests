@@ -156,3 +156,36 @@ test "a list with offers and any digit changed is refused or used, and never cra
     }
   }
 }
+
+test "a move stays cancelled while it depends on another withdrawal" {
+  var list = list_for(round_of("A B C D E", "A>B B>C C>D D>E"))
+  expect list.withdraw(3) == [3, 2, 1, 0] and list.withdraw(1) == []
+  expect list.reinstate(3) == [2, 3] and list.cancelled_by == Map.of_pairs([(0, 1), (1, 1)])
+  expect list.reinstate(1) == [0, 1] and list.standing == list.offered
+}
+
+test "a circle is restored only when nobody in it has withdrawn" {
+  var list = list_for(round_of("A B C", "A>B B>C C>A"))
+  for who in [0, 2] { _ = list.withdraw(who) }
+  (first, second) = each((0, 2), (2, 0))
+  expect list.reinstate(first) == [] and list.withdrawn == [second]
+  expect list.cancelled_by.values() == [second, second, second]
+  expect list.reinstate(second) == [0, 1, 2]
+}
+
+test "a withdrawal that's taken back straight away leaves no trace" (seed: u64, picks: Picks) {
+  var list = list_for(random_round(seed, 30, 8))
+  for pick in picks {
+    who = Int(pick) % list.standing.places.size
+    if list.withdrawn.has(who) {
+      _ = list.reinstate(who)
+    } else {
+      var undone = copy list
+      cancelled = undone.withdraw(who)
+      expect undone.reinstate(who) == cancelled.sorted() and undone == list
+      _ = list.withdraw(who)
+    }
+
+    if pick % 3 == 0 { _ = list.reoffer() }
+  }
+}
