@@ -21,6 +21,7 @@ type Command =
   | issue(posts: cli.File, teachers: cli.File, ListFile)  // save a new transfer list, and print it
   | show(ListFile)  // print a list that was issued
   | withdraw(teacher: Text, ListFile)  // cancel a teacher's move, and those that depend on it
+  | reinstate(teacher: Text, ListFile)  // take back a withdrawal, and restore what it cancelled
   | reoffer(ListFile)  // offer the freed posts again, keeping every move that stands
 
 data ListFile {
@@ -39,11 +40,11 @@ table Cause | exit_code: u8 {
 
 type Failure { cause: Cause, message: Text }
 
-// A file is only ever written as a new list, which replaces nothing, or to record a withdrawal or
-// an offer.
+// A file is only ever written as a new list, which replaces nothing, or to record a withdrawal, a
+// reinstatement or an offer.
 claim never uses files except [files.read, io.save_new, io.update]
 claim never uses io.save_new except [issue]
-claim never uses io.update except [withdraw, reoffer]
+claim never uses io.update except [withdraw, reinstate, reoffer]
 
 // `run` claims that this call comes after the save, so there must be no other way to print.
 claim never uses Stdout except [io.write_stdout, cli.read, cli.report]
@@ -228,6 +229,27 @@ fn withdraw(id: Str, file: cli.File) -> Text {
   notice
 }
 
+fn reinstate(id: Str, file: cli.File) -> Text {
+  claim if succeeds {
+    any io.update(path, _, _, _) returned _ { path == file.path() }
+  }
+
+  var notice = ""
+  io.update(file.path(), contents => {
+    var list = decode_list(file, contents else fail io.error(file.path(), :missing))
+    who = list.standing.round.find_teacher(id) else fail mistake_in(file, "there's no teacher {id}")
+    if not list.withdrawn.has(who) { fail mistake_in(file, "{id} hasn't withdrawn") }
+
+    restored = list.reinstate(who)
+    notice = report.reinstatement_text(list, who, restored)
+    list.encode().into_bytes()
+  }) catch io.Error(e) {
+    fail file_failure(e)
+  }
+
+  notice
+}
+
 spec fn records_offer(before: [u8], after: [u8], comparison: Comparison) -> Bool {
   any was: TransferList {
     any now: TransferList {
@@ -282,6 +304,7 @@ fn run(command: Command) {
     match command {
       :issue(_, _, file) => issue(file: file.list) returned _
       :withdraw(id, file) => withdraw(id, file.list) returned _
+      :reinstate(id, file) => reinstate(id, file.list) returned _
       :reoffer(file) => reoffer(file.list) returned _
       else => true
     }
@@ -292,6 +315,7 @@ fn run(command: Command) {
     :issue(posts, teachers, file) => report.list_text(issue(posts, teachers, file.list))
     :show(file) => report.list_text(decode_list(file.list, read_text(file.list)))
     :withdraw(teacher, file) => withdraw(teacher, file.list)
+    :reinstate(teacher, file) => reinstate(teacher, file.list)
     :reoffer(file) => reoffer(file.list)
   }
 

@@ -178,6 +178,7 @@ test "a file that's cut off inside a letter is a mistake, whichever command read
     command = each(
       "show --list cut",
       "withdraw T01 --list cut",
+      "reinstate T01 --list cut",
       "reoffer --list cut",
       "compare cut teachers",
       "issue posts cut --list list",
@@ -877,4 +878,132 @@ test "a damaged list is offered again or is refused as a mistake" (at: u16, byte
     expect result.exit_code == if is_refused { 1 } else { 0 }
     expect result.stdout.is_empty() == is_refused
   })
+}
+
+fn reinstatement(id: Str) -> Text { "reinstate {id} --list list" }
+
+fn with_district_after(commands: [Text], scene: fn()) {
+  with_network(district_posts, district_teachers, () => {
+    for command in commands { expect run_command("{command} --list list").exit_code == 0 }
+    scene()
+  })
+}
+
+test "a mistaken withdrawal is taken back, and its circle is restored" with scenarios {
+  with_district_after([], () => {
+    issued = run_command(show_list).stdout
+    _ = run_command(withdrawal("T02"))
+    expect_printed(reinstatement("t02"), """
+      The withdrawal of T02 (Biju Thomas) is taken back.
+      This restores 3 moves.
+        T01  Latha Nair     GHSS Kollam (KLM-1)    -> GHSS Thrissur (TSR-1)  Maths  choice 1
+        T02  Biju Thomas    GHSS Thrissur (TSR-1)  -> GHSS Kottayam (KTM-1)  Maths  choice 1
+        T03  Fathima Beevi  GHSS Kottayam (KTM-1)  -> GHSS Kollam (KLM-1)    Maths  choice 1
+      In all: 4 granted.
+
+      """)
+    expect_printed(show_list, issued)
+    expect run_command(reinstatement("T02")) == refusal(1, "list: T02 hasn't withdrawn")
+    expect run_command(withdrawal("T02")).stdout.starts_with("This cancels 3 moves.")
+  })
+}
+
+// A version without `reinstate` saved this. T01 and T06 withdrew, there was an offer, and then T04
+// withdrew.
+const list_before_reinstating: [u8] = embed "../test/data/list_before_reinstating.json"
+
+test "a restored move keeps the number of its offer" with scenarios {
+  with_sample(() => {
+    write_file("list", list_before_reinstating)
+    expect_printed(reinstatement("T04"), """
+      The withdrawal of T04 (Suresh Menon) is taken back.
+      This restores 3 moves.
+        T07  Deepa Varma   GHSS Tirur (TIR-1)     -> GHSS Thrissur (TSR-1)  Maths  choice 1  offer 2
+        T02  Biju Thomas   GHSS Thrissur (TSR-1)  -> GHSS Palakkad (PKD-1)  Maths  choice 2  offer 2
+        T04  Suresh Menon  GHSS Palakkad (PKD-1)  -> GHSS Kannur (KNR-1)    Maths  choice 2
+      In all: 5 granted.
+
+      """)
+  })
+}
+
+test "a teacher who had no move takes part in offers once they're reinstated" with scenarios {
+  with_district_after(["withdraw T01", "withdraw T06"], () => {
+    expect_printed(reinstatement("T06"), """
+      The withdrawal of T06 (Rahim Kutty) is taken back.
+      No move is restored.
+      In all: 1 granted.
+
+      """)
+    expect_printed(reoffer_list, """
+      Offer 2: 5 requests
+      Method                    Granted  First choices
+      Direct swaps (old)              2              1
+      Circles and chains (new)        4              2
+      The new list stands.
+      In all: 5 granted.
+
+      Group 2: a chain of 3, ending at a vacant post
+        T06  Rahim Kutty   GHS Kalpetta (WYD-1)   -> GHSS Thrissur (TSR-1)  Maths  choice 1  offer 2
+        T02  Biju Thomas   GHSS Thrissur (TSR-1)  -> GHSS Palakkad (PKD-1)  Maths  choice 2  offer 2
+        T04  Suresh Menon  GHSS Palakkad (PKD-1)  -> GHSS Kannur (KNR-1)    Maths  choice 2
+
+      Group 3: a swap
+        T03  Fathima Beevi  GHSS Kottayam (KTM-1)  -> GHSS Aluva (ALV-1)     Maths  choice 2  offer 2
+        T05  Anitha Joseph  GHSS Aluva (ALV-1)     -> GHSS Kottayam (KTM-1)  Maths  choice 1  offer 2
+
+      """)
+  })
+}
+
+test "a withdrawal from an earlier version's list is taken back, and it still gets no offer"
+    with scenarios {
+  with_sample(() => {
+    write_file("list", list_before_offers.replace(`"withdrawn":[]`, `"withdrawn":[1]`))
+    expect_printed(reinstatement("T02"), """
+      The withdrawal of T02 (Biju Thomas) is taken back.
+      This restores 1 move.
+        T02  Biju Thomas  GHSS Kottayam (KTM-1)  -> GHSS Kollam (KLM-1)  Maths  choice 1
+      In all: 2 granted.
+
+      """)
+    result = run_command(reoffer_list)
+    expect result.exit_code == 1 and result.stdout.is_empty() and result.stderr.contains("earlier")
+    expect read_file_bytes("list") == list_before_offers
+  })
+}
+
+test "a reinstatement that's refused changes nothing" with scenarios {
+  with_freed_posts(() => {
+    saved = read_file("list")
+    expect run_command(reinstatement("T99")) == refusal(1, "list: there's no teacher T99")
+
+    // T01's withdrawal cancelled this teacher's move.
+    expect run_command(reinstatement("T02")) == refusal(1, "list: T02 hasn't withdrawn")
+    expect run_command("reinstate T01 --list gone") == refusal(2, "gone: no such file or folder")
+    expect read_file("list") == saved and read_file("gone") is none
+  })
+}
+
+test "a reinstatement is saved even if its output is lost" with scenarios {
+  with_freed_posts(() => {
+    process = start_command(reinstatement("T01"))
+    process.close_output()
+    expect process.wait_for_exit(1m) == 4
+    expect teachers_with(run_command(show_list).stdout, "->") == ["T01", "T02", "T03", "T04"]
+  })
+}
+
+test "whatever fails, a reinstatement is saved whole or not at all" with scenarios {
+  with_freed_posts(() => check_all_or_nothing(reinstatement("T01"), reads: [show_list]))
+}
+
+test "a reinstatement and another command at once act as if one came after the other"
+    with scenarios {
+  rival = each(show_list, reoffer_list, "withdraw T02 --list list", "reinstate T01 --list list")
+  with_freed_posts(() => check_concurrent(reinstatement("T01"), rival, reads: [show_list]))
+}
+
+test "the help names reinstate" with scenarios {
+  with_sample(() => { expect run_command("--help").stdout.contains("reinstate") })
 }

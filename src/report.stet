@@ -100,6 +100,23 @@ pub fn withdrawal_text(list: TransferList, who: Size, cancelled: [Size]) -> Text
   "This cancels {moves}.\n{rows}After withdrawals: {tally(list)}.\n"
 }
 
+pub fn reinstatement_text(list: TransferList, who: Size, restored: [Size]) -> Text {
+  teacher = list.standing.round.teachers[who]
+  taken_back = "The withdrawal of {teacher.id} ({teacher.name}) is taken back.\n"
+  "{taken_back}{restored_text(list, Set.of(restored))}In all: {list.standing.granted()} granted.\n"
+}
+
+fn restored_text(list: TransferList, restored: Set<Size>) -> Text {
+  if restored.is_empty() { return "No move is restored.\n" }
+
+  offer_numbers = (list.history else History {}).offer_numbers()
+  rows = list.numbered_groups()
+    .flat_map(group => group?.teachers else [])
+    .filter(who => restored.has(who))
+    .map(who => move_row(list.standing, who, offer_numbers.get(who)))
+  "This restores {restored.size.with_noun("move", "moves")}.\n{unicode.format_table(rows, [])}"
+}
+
 fn tally(list: TransferList) -> Text {
   "{list.standing.granted()} granted, {list.cancelled_by.size} cancelled"
 }
