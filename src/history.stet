@@ -1,4 +1,6 @@
-// What a list remembers of its offers after the issue, in order to print them.
+// What a list remembers of its offers after the issue, in order to print them and to restore
+// the moves that they cleared out.
+import ./cleared { Cleared }
 import ./comparison { Counts }
 import ./groups { Group }
 
@@ -15,6 +17,9 @@ pub data History {
   // if it had no move left. A group only grows or shrinks at the top, so that teacher identifies
   // it.
   group_ends: List<Size?> = [],
+
+  // In the order that they were cleared. It's none until this version saves a later offer.
+  cleared: List<Cleared>? = none,
 }
 
 pub const first_later_offer = 2  // The issue is offer 1.

@@ -1,6 +1,7 @@
 // An issued list, and the file that keeps it. The file has all that the list needs, so it doesn't
 // change when the office's sheets do.
 import json { Json }
+import ./cleared { Cleared }
 import ./comparison { Comparison }
 import ./dependence { depends_on, is_part_of, stays, takes_post_of }
 import ./groups { Group }
@@ -173,11 +174,7 @@ pub fn TransferList.reoffer(edit self) -> Bool {
   added = comparison.winning_list()
   if added.granted() == 0 { return false }
 
-  history.group_ends = @numbered_groups().map(group => {
-    last = (try group).last_teacher()
-    if @standing.is_moved(last) { last } else { none }
-  })
-
+  @clear_groups(edit history, _ => true)
   spec before = @standing
   @standing.add_moves(added)
 
@@ -197,6 +194,25 @@ pub fn TransferList.reoffer(edit self) -> Bool {
   @offered = @standing
   @cancelled_by = Map()
   true
+}
+
+// Records every group's number, and keeps the cancelled moves of those that are to be cleared out.
+fn TransferList.clear_groups(self, edit history: History, is_cleared: fn(Group) -> Bool) {
+  numbered = @numbered_groups()
+  offer_numbers = history.offer_numbers()
+  withdrawn = Set.of(@withdrawn)
+  history.group_ends = numbered.map(group => (try group).last_teacher())
+
+  var kept: List<Cleared> = history.cleared else []
+  for position, slot in numbered {
+    group = slot else continue
+    if not is_cleared(group) { continue }
+
+    kept.push(Cleared.of(position, group, @offered, offer_numbers, withdrawn) else continue)
+    if not @standing.is_moved(group.last_teacher()) { history.group_ends[position] = none }
+  }
+
+  history.cleared = kept
 }
 
 // Returns the teachers whose moves were cancelled. The withdrawal is recorded even if there are

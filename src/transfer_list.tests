@@ -1,3 +1,4 @@
+import ./cleared { Move }
 import ./groups
 import ./report
 import ./samples { random_round, round_of }
@@ -188,4 +189,17 @@ test "a withdrawal that's taken back straight away leaves no trace" (seed: u64, 
 
     if pick % 3 == 0 { _ = list.reoffer() }
   }
+}
+
+test "an offer keeps the moves that it clears out, with their groups and offers" {
+  var list = list_for(round_of("A B C D", "A>D B>D C>D D>ABC"))
+  for who in [0, 1] {
+    _ = list.withdraw(who)
+    expect list.reoffer()
+  }
+
+  kept = list.history?.cleared else panic("there was an offer")
+  expect kept.map(each => each.position) == [0, 1]
+  expect kept[0].moves == [Move { who: 0, post: 3, offer: 1 }, Move { who: 3, post: 0, offer: 1 }]
+  expect kept[1].moves == [Move { who: 1, post: 3, offer: 2 }, Move { who: 3, post: 1, offer: 2 }]
 }

@@ -1,0 +1,37 @@
+// The cancelled moves that were cleared out of a list's groups. Each is kept for as long as it
+// depends on a withdrawal, since that may be taken back.
+import ./groups { Group }
+import ./staffing { Staffing }
+
+pub data Move { who: Size, post: Size, offer: Int }
+
+pub data Cleared {
+  position: Size,     // the group's number, less one
+  group: Group,       // as it was, with any moves that stood
+  moves: List<Move>,  // those of the teachers at its top
+}
+
+const issue_number = 1
+
+// Returns none if these withdrawals cancel nothing in the group.
+pub fn Cleared.of(
+  position: Size,
+  group: Group,
+  offered: Staffing,
+  offer_numbers: Map<Size, Int>,
+  withdrawn: Set<Size>,
+) -> Cleared? {
+  moves = group.teachers[..cancelled_count(group, withdrawn)].map(who => Move {
+    who,
+    post: offered.places[who],
+    offer: offer_numbers.get(who) else issue_number,
+  })
+
+  if moves.is_empty() { none } else { Cleared { position, group, moves } }
+}
+
+// A withdrawal cancels a whole circle, or a chain from its top down to that teacher.
+fn cancelled_count(group: Group, withdrawn: Set<Size>) -> Size {
+  last = group.teachers.find_last_where(who => withdrawn.has(who)) else return 0
+  if group.kind is :circle { group.teachers.size } else { last + 1 }
+}
