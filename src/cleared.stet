@@ -30,6 +30,30 @@ pub fn Cleared.of(
   if moves.is_empty() { none } else { Cleared { position, group, moves } }
 }
 
+// Takes out and returns the moves that depend on none of these withdrawals.
+pub fn Cleared.release(edit self, withdrawn: Set<Size>) -> Cleared {
+  moves = @moves.split_off(min(cancelled_count(@group, withdrawn), @moves.size))
+  Cleared { position: @position, group: @group, moves }
+}
+
+// Returns the moves that can be made without changing one that stands, by their teachers.
+pub fn Cleared.possible_moves(self, standing: Staffing) -> Map<Size, Move> {
+  idle = @moves.filter(move => not standing.is_moved(move.who))
+  arriving = Map.of(idle, move => (move.post, move.who))
+  var possible = Map.of(idle, move => (move.who, move))
+  for who, place in standing.places {
+    if possible.has(who) { continue }
+
+    // This teacher keeps their post, so whoever was to take it has to keep theirs, and so on.
+    var kept = place
+    while arriving.get(kept) is some(follower) and possible.swap_remove(follower) is not none {
+      kept = standing.places[follower]
+    }
+  }
+
+  possible
+}
+
 // A withdrawal cancels a whole circle, or a chain from its top down to that teacher.
 fn cancelled_count(group: Group, withdrawn: Set<Size>) -> Size {
   last = group.teachers.find_last_where(who => withdrawn.has(who)) else return 0

@@ -1,13 +1,14 @@
 // What a list remembers of its offers after the issue, in order to print them and to restore
 // the moves that they cleared out.
-import ./cleared { Cleared }
+import ./cleared { Cleared, Move }
 import ./comparison { Counts }
 import ./groups { Group }
 
 pub data Offer {
   counts: Counts,
-  total: Int,         // how many moves stood just after it
-  moved: List<Size>,  // the teachers that it gave a move
+  total: Int,  // how many moves stood just after it
+  // the teachers that it gave a move, unless an earlier one of theirs was restored
+  moved: List<Size>,
 }
 
 pub data History {
@@ -24,7 +25,7 @@ pub data History {
 
 pub const first_later_offer = 2  // The issue is offer 1.
 
-// For each teacher whom a later offer moved, the number of the last one that did.
+// For each teacher whose latest move is from a later offer, that offer's number.
 pub fn History.offer_numbers(self) -> Map<Size, Int> {
   var numbers = Map<Size, Int>()
   for index, offer in @offers {
@@ -32,6 +33,32 @@ pub fn History.offer_numbers(self) -> Map<Size, Int> {
   }
 
   numbers
+}
+
+// Takes out the cleared moves that depended on this teacher's withdrawal, and on none of those that
+// are left. Returns them in the order that they were cleared.
+pub fn History.release(edit self, who: Size, withdrawn: Set<Size>) -> List<Cleared> {
+  edit kept = @cleared else return []
+  var released = List<Cleared>()
+  for edit cleared in kept {
+    if cleared.group.teachers.has(who) { released.push(cleared.release(withdrawn)) }
+  }
+
+  kept.retain(cleared => not cleared.moves.is_empty())
+  released
+}
+
+// Gives these moves, from this cleared group, the numbers that they had.
+pub fn History.renumber(edit self, cleared: Cleared, restored: Map<Size, Move>) {
+  last = cleared.group.last_teacher()
+  if restored.has(last) { @group_ends[cleared.position] = last }
+
+  for index, edit offer in @offers {
+    offer.moved.retain(who => not restored.has(who))
+    for who, move in restored {
+      if move.offer == first_later_offer + index { offer.moved.push(who) }
+    }
+  }
 }
 
 // Returns the group that has each number, from 1 to the highest that was ever used. New groups are

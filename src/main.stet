@@ -13,7 +13,9 @@ import ./roster { Mistake, Teacher }
 import ./round { WrongAnswer, has_id, is_of_sheets }
 import ./search
 import ./staffing { Staffing, fills_only_free_posts }
-import ./transfer_list { IssuedEarlier, TransferList, adds_winner, disturbs_nobody, is_file_of }
+import ./transfer_list {
+  Damaged, IssuedEarlier, TransferList, adds_winner, disturbs_nobody, is_file_of,
+}
 
 // Arranges teacher transfers in circles and vacancy chains.
 type Command =
@@ -178,9 +180,11 @@ fn issue(posts: cli.File, teachers: cli.File, file: cli.File) -> TransferList {
 }
 
 fn decode_list(file: cli.File, contents: [u8]) -> TransferList {
-  TransferList.decode(contents) catch e {
-    fail mistake_in(file, "not a valid transfer list: {e.reason}")
-  }
+  TransferList.decode(contents) catch e { fail damaged_list(file, e) }
+}
+
+fn damaged_list(file: cli.File, damaged: Damaged) -> Failure {
+  mistake_in(file, "not a valid transfer list: {damaged.reason}")
 }
 
 // It's the same list, with every earlier offer and withdrawal, and now this teacher stays in their
@@ -240,7 +244,7 @@ fn reinstate(id: Str, file: cli.File) -> Text {
     who = list.standing.round.find_teacher(id) else fail mistake_in(file, "there's no teacher {id}")
     if not list.withdrawn.has(who) { fail mistake_in(file, "{id} hasn't withdrawn") }
 
-    restored = list.reinstate(who)
+    restored = list.reinstate(who) catch e { fail damaged_list(file, e) }
     notice = report.reinstatement_text(list, who, restored)
     list.encode().into_bytes()
   }) catch io.Error(e) {

@@ -1007,3 +1007,27 @@ test "a reinstatement and another command at once act as if one came after the o
 test "the help names reinstate" with scenarios {
   with_sample(() => { expect run_command("--help").stdout.contains("reinstate") })
 }
+
+test "a withdrawal that's taken back after an offer takes nothing from that offer" with scenarios {
+  with_district_after(["withdraw T01", "reoffer"], () => {
+    before = run_command(show_list).stdout
+    expect_printed(reinstatement("T01"), """
+      The withdrawal of T01 (Latha Nair) is taken back.
+      No move is restored.
+      In all: 5 granted.
+
+      """)
+    expect_printed(show_list, before.replace("  WITHDRAWN", ""))
+  })
+}
+
+test "a cleared move that was edited to break a rule isn't restored" with scenarios {
+  with_district_after(["withdraw T01", "reoffer"], () => {
+    saved = read_file("list") else panic("it was just written")
+    edited = saved.replace(`"who":0,"post":1`, `"who":0,"post":6`)
+    write_file("list", edited)
+    expect run_command(reinstatement("T01"))
+      == refusal(1, "list: not a valid transfer list: its moves break a rule")
+    expect read_file("list") == edited
+  })
+}

@@ -174,7 +174,7 @@ pub fn TransferList.reoffer(edit self) -> Bool {
   added = comparison.winning_list()
   if added.granted() == 0 { return false }
 
-  @clear_groups(edit history, _ => true)
+  _ = @clear_groups(edit history, _ => true)
   spec before = @standing
   @standing.add_moves(added)
 
@@ -197,22 +197,30 @@ pub fn TransferList.reoffer(edit self) -> Bool {
 }
 
 // Records every group's number, and keeps the cancelled moves of those that are to be cleared out.
-fn TransferList.clear_groups(self, edit history: History, is_cleared: fn(Group) -> Bool) {
+// Returns the teachers whose moves those are.
+fn TransferList.clear_groups(
+  self,
+  edit history: History,
+  is_cleared: fn(Group) -> Bool,
+) -> Set<Size> {
   numbered = @numbered_groups()
   offer_numbers = history.offer_numbers()
   withdrawn = Set.of(@withdrawn)
   history.group_ends = numbered.map(group => (try group).last_teacher())
 
-  var kept: List<Cleared> = history.cleared else []
+  var kept: List<Cleared> = history.cleared else [], teachers = Set<Size>()
   for position, slot in numbered {
     group = slot else continue
     if not is_cleared(group) { continue }
 
-    kept.push(Cleared.of(position, group, @offered, offer_numbers, withdrawn) else continue)
+    cleared = Cleared.of(position, group, @offered, offer_numbers, withdrawn) else continue
+    teachers.extend(cleared.moves.map(move => move.who))
+    kept.push(cleared)
     if not @standing.is_moved(group.last_teacher()) { history.group_ends[position] = none }
   }
 
   history.cleared = kept
+  teachers
 }
 
 // Returns the teachers whose moves were cancelled. The withdrawal is recorded even if there are
@@ -291,9 +299,43 @@ pub fn TransferList.reinstate(edit self, who: Size) -> List<Size> {
 
   before = copy @standing.places
   @replay(@offered, @withdrawn.filter(other => other != who))
+  if has_later_offer(@history) and edit @history is some(history) {
+    released = history.release(who, Set.of(@withdrawn))
+    for cleared in reverse released { @restore_cleared(cleared) }
+  }
+
   List
     .filled_by(before.size, teacher => Size(teacher))
     .filter(teacher => @standing.places[teacher] != before[teacher])
+}
+
+// Restores those of a cleared group's moves that disturb no standing move.
+fn TransferList.restore_cleared(edit self, cleared: Cleared) {
+  var history = @history else panic("only a later offer clears a move")
+  count = @standing.places.size
+  if cleared.position >= history.group_ends.size or cleared.moves.any(move => move.who >= count) {
+    fail Damaged { reason: "it has a cancelled move that isn't there" }
+  }
+
+  restored = cleared.possible_moves(@standing)
+  if restored.is_empty() { return }
+
+  // A cancelled row that has the teacher or the post of a restored move has to make way for it.
+  posts = Set.of(restored.map((_, move) => move.post))
+  making_way = @clear_groups(edit history, group => {
+    group.teachers.any(who => restored.has(who) or posts.has(@offered.places[who]))
+  })
+
+  places = List.filled_by(count, who => match restored.get(who) {
+    some(move) => move.post
+    none => if making_way.has(who) { @standing.places[who] } else { @offered.places[who] }
+  })
+
+  offered = Staffing.checked(@offered.round, places)
+    else fail Damaged { reason: "its moves break a rule" }
+  history.renumber(cleared, restored)
+  @history = history
+  @replay(offered, @withdrawn)
 }
 
 // Starts again from these moves, and makes these withdrawals in order.

@@ -203,3 +203,67 @@ test "an offer keeps the moves that it clears out, with their groups and offers"
   expect kept[0].moves == [Move { who: 0, post: 3, offer: 1 }, Move { who: 3, post: 0, offer: 1 }]
   expect kept[1].moves == [Move { who: 1, post: 3, offer: 2 }, Move { who: 3, post: 1, offer: 2 }]
 }
+
+// Makes these withdrawals, and then an offer that grants a move.
+fn offered_after(round: Round, withdrawn: [Size]) -> TransferList {
+  var list = list_for(round)
+  for who in withdrawn { _ = list.withdraw(who) }
+  expect list.reoffer()
+  list
+}
+
+test "a group that an offer cleared out comes back with its number" {
+  var list = offered_after(round_of("A B C D E", "A>B B>A C>E D>E"), [0, 2])
+  expect numbered(list) == [[], [], [3]]
+  expect list.reinstate(0) == [0, 1] and numbered(list) == [[0, 1], [], [3]]
+}
+
+test "a move whose post was given away is gone for good" {
+  var list = offered_after(round_of("A B C", "A>C B>C"), [0])
+  expect list.reinstate(0) == [] and list.standing.places == [0, 2]
+  _ = list.withdraw(1)
+  expect list.withdraw(0) == [] and list.reinstate(0) == []
+}
+
+test "a teacher keeps a later move, and the rest of their chain is restored" {
+  var list = offered_after(round_of("A B C D", "A>C B>AD"), [0])
+  expect list.reinstate(0) == [0] and list.standing.places == [2, 3]
+  expect numbered(list) == [[0], [1]]
+}
+
+test "a restored move is in the group of the teacher whose post it takes" {
+  var list = offered_after(round_of("A B C", "A>B B>AC"), [0])
+  expect list.reinstate(0) == [0] and numbered(list) == [[], [0, 1]]
+}
+
+test "a cleared move waits for every withdrawal that it depends on" {
+  var list = offered_after(round_of("A B C D E F", "A>B B>C D>F E>F"), [0, 2])
+  _ = list.withdraw(1)
+  expect list.reinstate(0) == [] and list.reinstate(1) == [0, 1]
+  expect numbered(list) == [[0, 1], [], [3]]
+}
+
+test "a cancelled row makes way for a restored move, and can be restored in its turn" {
+  var list = offered_after(round_of("A B C", "A>B B>AC C>B"), [0])
+  expect list.withdraw(2) == [2, 1] and list.reinstate(0) == [0, 1]
+  expect numbered(list) == [[0, 1], []] and list.cancelled_by.is_empty()
+  expect report.list_text(list).count("offer 2") == 0
+
+  expect list.withdraw(0) == [0, 1] and list.reinstate(2) == [1, 2]
+  expect numbered(list) == [[], [1, 2]] and report.list_text(list).count("offer 2") == 2
+}
+
+test "a list with cleared moves and any digit changed is refused or restored, and never crashes" {
+  saved = offered_after(round_of("A B C D E", "A>B B>A C>E D>E"), [0, 2]).encode().into_bytes()
+  for position, byte in saved {
+    if not byte.is_digit() { continue }
+    for digit in "012349".bytes {
+      var contents = copy saved
+      contents[position] = digit
+      var list = TransferList.decode(contents) catch Damaged(_) { continue }
+      who = list.withdrawn[0]
+      restored = list.reinstate(who) catch Damaged(_) { continue }
+      expect report.reinstatement_text(list, who, restored).count(" -> ") == restored.size
+    }
+  }
+}
