@@ -196,6 +196,22 @@ pub fn TransferList.reoffer(edit self) -> Bool {
   true
 }
 
+// A version without `reinstate` kept none, but its lists still have the issue's moves. Any of those
+// that are found here and haven't been cleared out do no harm, since no move is restored twice.
+fn TransferList.cleared_moves(self) -> List<Cleared> {
+  if not has_later_offer(@history) { return [] }
+  if @history?.cleared is some(kept) { return kept }
+
+  issued = @comparison.winning_list()
+  withdrawn = Set.of(@withdrawn)
+  var found = List<Cleared>()
+  for position, group in groups.find_groups(issued.round.own_posts(), issued.places) {
+    found.push(Cleared.of(position, group, issued, Map(), withdrawn) else continue)
+  }
+
+  found
+}
+
 // Records every group's number, and keeps the cancelled moves of those that are to be cleared out.
 // Returns the teachers whose moves those are.
 fn TransferList.clear_groups(
@@ -208,7 +224,7 @@ fn TransferList.clear_groups(
   withdrawn = Set.of(@withdrawn)
   history.group_ends = numbered.map(group => (try group).last_teacher())
 
-  var kept: List<Cleared> = history.cleared else [], teachers = Set<Size>()
+  var kept = @cleared_moves(), teachers = Set<Size>()
   for position, slot in numbered {
     group = slot else continue
     if not is_cleared(group) { continue }
@@ -298,8 +314,10 @@ pub fn TransferList.reinstate(edit self, who: Size) -> List<Size> {
   require @withdrawn.has(who)
 
   before = copy @standing.places
+  kept = @cleared_moves()
   @replay(@offered, @withdrawn.filter(other => other != who))
   if has_later_offer(@history) and edit @history is some(history) {
+    history.cleared = kept
     released = history.release(who, Set.of(@withdrawn))
     for cleared in reverse released { @restore_cleared(cleared) }
   }

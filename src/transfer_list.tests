@@ -267,3 +267,39 @@ test "a list with cleared moves and any digit changed is refused or restored, an
     }
   }
 }
+
+// Returns the list as a version without `reinstate` would have saved it.
+fn without_cleared_moves(list: TransferList) -> TransferList {
+  var saved = json.decode<Saved>(list.encode())
+  if edit saved.history is some(history) { history.cleared = none }
+  restore(saved)
+}
+
+test "the issue's moves are restored though an earlier version's offer cleared them out" {
+  round = round_of("A B C D E F", "A>B B>A C>F D>F E>F")
+  var list = without_cleared_moves(offered_after(round, [0, 2]))
+  if each(false, true) {
+    _ = list.withdraw(3)
+    expect list.reoffer()
+  }
+
+  expect list.reinstate(2) == [] and list.reinstate(0) == [0, 1] and numbered(list)[0] == [0, 1]
+}
+
+test "a withdrawal that's taken back straight away doesn't show in an earlier version's list" (
+  seed: u64,
+  picks: Picks,
+) {
+  var list = list_for(random_round(seed, 30, 8))
+  for pick in picks {
+    who = Int(pick) % list.standing.places.size
+    if list.withdrawn.has(who) { continue }
+
+    var undone = without_cleared_moves(list)
+    _ = undone.withdraw(who)
+    _ = undone.reinstate(who)
+    expect report.list_text(undone) == report.list_text(list)
+    _ = list.withdraw(who)
+    if pick % 3 == 0 { _ = list.reoffer() }
+  }
+}
