@@ -1,4 +1,5 @@
-// Compares runs of offers and withdrawals with a model of an office that keeps its list on paper.
+// Compares runs of offers, withdrawals and reinstatements with a model of an office that keeps its
+// list on paper.
 import random
 import ./comparison { Comparison }
 import ./report
@@ -9,10 +10,14 @@ import ./transfer_list { TransferList }
 
 data Row { who: Size, post: Size, offer: Int, cause: Size? = none }
 
+// A row that was cleared out of a group, and the teachers that its move depended on.
+data Slip { index: Size, row: Row, needs: List<Size> }
+
 type Office {
   round: Round,
   groups: List<List<Row>> = [],  // by number, and empty once they're gone
-  withdrawn: Set<Size> = Set(),
+  withdrawn: List<Size> = [],
+  drawer: List<List<Slip>> = [],  // a bundle for each time that a group was cleared
   offer_count: Int = 0,
   counts: Text = "",  // as they were printed
 }
@@ -31,7 +36,7 @@ fn Office.places(self) -> List<Size> {
 
 // A move is cancelled if its teacher withdrew, or if its post's holder is staying.
 fn Office.withdraw(edit self, who: Size) {
-  _ = @withdrawn.add(who)
+  @withdrawn.push_unique(who)
   for _ in 0..@standing().size {
     places = @places()
     for edit rows in @groups {
@@ -40,6 +45,61 @@ fn Office.withdraw(edit self, who: Size) {
         if row.cause is none and (row.who == who or is_blocked) { row.cause = who }
       }
     }
+  }
+}
+
+fn Office.is_circle(self, rows: [Row]) -> Bool {
+  rows[rows.size - 1].post == @own_post(rows[0].who)
+}
+
+fn Office.clear(edit self, index: Size) {
+  rows = @groups[index]
+  slips = List.filled_by(rows.size, at => Slip {
+    index,
+    row: rows[at],
+    needs: rows[if @is_circle(rows) { 0 } else { at }..].map(row => row.who),
+  })
+
+  @drawer.push(slips.filter(slip => slip.row.cause is not none))
+  @groups[index].retain(row => row.cause is none)
+}
+
+fn Office.reinstate(edit self, who: Size) {
+  for edit rows in @groups {
+    for edit row in rows { row.cause = none }
+  }
+
+  @withdrawn.retain(other => other != who)
+  for other in copy @withdrawn { @withdraw(other) }
+
+  for at in reverse 0..@drawer.size {
+    free = @drawer[at].filter(slip => not slip.needs.any(other => @withdrawn.has(other)))
+    @drawer[at].retain(slip => not free.has(slip))
+    if free.first() is some(first) {
+      @restore(first.index, free.map(slip => Row { ..slip.row, cause: none }))
+    }
+  }
+}
+
+// Writes back the rows that change no standing move and put no second teacher in a post.
+fn Office.restore(edit self, index: Size, take rows: List<Row>) {
+  rows.retain(row => not @standing().any(other => other.who == row.who))
+  for _ in 0..rows.size {
+    var places = @places()
+    for row in rows { places[row.who] = row.post }
+    rows.retain(row => places.count(place => place == row.post) == 1)
+  }
+
+  for other in 0..@groups.size {
+    if @groups[other].any(was => rows.any(row => row.who == was.who or row.post == was.post)) {
+      @clear(other)
+    }
+  }
+
+  for other in 0..@groups.size { @groups[other] = @with_followers(@groups[other], edit rows) }
+  if not rows.is_empty() {
+    expect @groups[index].is_empty()
+    @groups[index] = rows
   }
 }
 
@@ -73,7 +133,8 @@ fn Office.add_moves(edit self, after: [Size]) {
   new.retain(row => row.post != before[row.who])
 
   for index in 0..@groups.size {
-    @groups[index] = @with_followers(@groups[index].filter(row => row.cause is none), edit new)
+    @clear(index)
+    @groups[index] = @with_followers(@groups[index], edit new)
   }
 
   while not new.is_empty() {
@@ -121,8 +182,7 @@ fn Office.groups_text(self, since: Int) -> Text {
   var text = ""
   for index, rows in @groups {
     if not rows.any(row => row.offer >= since) { continue }
-    is_circle = rows[rows.size - 1].post == @own_post(rows[0].who)
-    heading = match (is_circle, rows.size) {
+    heading = match (@is_circle(rows), rows.size) {
       (true, 2) => "a swap"
       (true, size) => "a circle of {size}"
       (false, 1) => "a move to a vacant post"
@@ -200,8 +260,36 @@ fn expect_short_groups(office: Office) {
   }
 }
 
-// Returns the list that's left after 16 steps, each an offer or a withdrawal.
-fn expect_model(seed: u64, post_count: Size, school_count: Size) -> TransferList {
+fn expect_reinstatement(edit list: TransferList, edit office: Office, who: Size) {
+  before = office.standing()
+  office.reinstate(who)
+  after = office.standing()
+  expect before.all(row => after.has(row))
+
+  teacher = office.round.teachers[who]
+  rows = after.filter(row => not before.has(row)).map(row => office.line(row))
+  moves = match rows.size {
+    0 => "No move is restored."
+    1 => "This restores 1 move."
+    size => "This restores {size} moves."
+  }
+
+  restored = list.reinstate(who)
+  expect plain_lines(report.reinstatement_text(list, who, restored)) == plain_lines(
+    "The withdrawal of {teacher.id} ({teacher.name}) is taken back.\n{moves}\n{rows.join("")}"
+      + "In all: {after.size} granted.\n"
+  )
+}
+
+// Returns the list that's left after these many steps, each an offer or a withdrawal. If clerks
+// make mistakes, a step may be a reinstatement too.
+fn expect_model(
+  seed: u64,
+  post_count: Size,
+  school_count: Size,
+  step_count: Size = 16,
+  has_mistakes: Bool = false,
+) -> TransferList {
   var rng = random.new(seed)
   round = random_round(seed, post_count, school_count)
 
@@ -212,9 +300,12 @@ fn expect_model(seed: u64, post_count: Size, school_count: Size) -> TransferList
   var office = Office { round, counts: report.counts_text(comparison.counts()) }
   office.add_moves(list.standing.places)
 
-  for _ in 0..16 {
+  for _ in 0..step_count {
     if round.teachers.is_empty() or rng.below(3) == 0 {
       expect_offer(edit list, edit office)
+    } else if has_mistakes and rng.below(6) < office.withdrawn.size {
+      who = office.withdrawn[rng.below(office.withdrawn.size)]
+      expect_reinstatement(edit list, edit office, who)
     } else {
       who = rng.below(round.teachers.size)
       _ = list.withdraw(who)
@@ -222,7 +313,7 @@ fn expect_model(seed: u64, post_count: Size, school_count: Size) -> TransferList
     }
 
     list = TransferList.decode(list.encode())
-    expect list.standing.places == office.places()
+    expect list.standing.places == office.places() and list.withdrawn == office.withdrawn
     expect plain_lines(report.list_text(list)) == plain_lines(office.shown())
   }
 
@@ -238,4 +329,11 @@ test "runs of offers and withdrawals match the model" {
 
   // The runs are busy enough to show something.
   expect offers.size > 300 and offers.any(offer => offer.counts.winner is :swaps)
+}
+
+test "runs with reinstatements match the model" {
+  set_time_limit(120s)
+  for seed in 0..300 {
+    _ = expect_model(u64(seed), 4 + seed % 20, 3 + seed % 5, step_count: 60, has_mistakes: true)
+  }
 }
