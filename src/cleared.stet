@@ -1,5 +1,6 @@
 // The cancelled moves that were cleared out of a list's groups. Each is kept for as long as it
 // depends on a withdrawal, since that may be taken back.
+import ./dependence { stays }
 import ./groups { Group }
 import ./staffing { Staffing }
 
@@ -38,15 +39,21 @@ pub fn Cleared.release(edit self, withdrawn: Set<Size>) -> Cleared {
 
 // Returns the moves that can be made without changing one that stands, by their teachers.
 pub fn Cleared.possible_moves(self, standing: Staffing) -> Map<Size, Move> {
+  claim every who, _ in result { stays(standing, who) }
+
   idle = @moves.filter(move => not standing.is_moved(move.who))
   arriving = Map.of(idle, move => (move.post, move.who))
   var possible = Map.of(idle, move => (move.who, move))
   for who, place in standing.places {
+    invariant every other, _ in possible { stays(standing, other) }
+
     if possible.has(who) { continue }
 
     // This teacher keeps their post, so whoever was to take it has to keep theirs, and so on.
     var kept = place
     while arriving.get(kept) is some(follower) and possible.swap_remove(follower) is not none {
+      invariant every other, _ in possible { stays(standing, other) }
+
       kept = standing.places[follower]
     }
   }

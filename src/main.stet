@@ -233,6 +233,20 @@ fn withdraw(id: Str, file: cli.File) -> Text {
   notice
 }
 
+spec fn records_reinstatement(before: [u8], after: [u8], id: Str) -> Bool {
+  any was: TransferList {
+    any now: TransferList {
+      any who in 0..was.standing.places.size {
+        is_file_of(before, was)
+          and is_file_of(after, now)
+          and has_id(was.standing.round.teachers[who], id)
+          and was.withdrawn.has(who)
+          and transfer_list.is_reinstatement(was, now, who)
+      }
+    }
+  }
+}
+
 fn reinstate(id: Str, file: cli.File) -> Text {
   claim if succeeds {
     any io.update(path, _, _, _) returned _ { path == file.path() }
@@ -240,6 +254,10 @@ fn reinstate(id: Str, file: cli.File) -> Text {
 
   var notice = ""
   io.update(file.path(), contents => {
+    claim if succeeds {
+      contents is some(before) and records_reinstatement(before, result, id)
+    }
+
     var list = decode_list(file, contents else fail io.error(file.path(), :missing))
     who = list.standing.round.find_teacher(id) else fail mistake_in(file, "there's no teacher {id}")
     if not list.withdrawn.has(who) { fail mistake_in(file, "{id} hasn't withdrawn") }

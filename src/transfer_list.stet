@@ -309,9 +309,32 @@ pub fn TransferList.withdraw(edit self, who: Size) -> List<Size> {
   cancelled
 }
 
+// Every move that stood still does, with the same post.
+spec fn keeps_moves(was: Staffing, now: Staffing) -> Bool {
+  now.round == was.round
+    and every who in 0..was.places.size { stays(was, who) or now.places[who] == was.places[who] }
+}
+
+// It's the same list, with every standing move and every withdrawal but this teacher's.
+pub spec fn is_reinstatement(was: TransferList, now: TransferList, who: Int) -> Bool {
+  now.comparison == was.comparison
+    and now.withdrawn == was.withdrawn.filter(other => other != who)
+    and keeps_moves(was.standing, now.standing)
+    and offer_count(now.history) == offer_count(was.history)
+}
+
+spec fn offer_count(history: History?) -> Int? { history?.offers.size }
+
 // Takes back a withdrawal, and returns the teachers whose moves that restores.
 pub fn TransferList.reinstate(edit self, who: Size) -> List<Size> {
   require @withdrawn.has(who)
+
+  claim is_reinstatement(old self, self, who)
+  claim if succeeds {
+    every other in 0..@standing.places.size {
+      result.has(other) == (stays(old @standing, other) and not stays(@standing, other))
+    }
+  }
 
   before = copy @standing.places
   kept = @cleared_moves()
@@ -329,6 +352,11 @@ pub fn TransferList.reinstate(edit self, who: Size) -> List<Size> {
 
 // Restores those of a cleared group's moves that disturb no standing move.
 fn TransferList.restore_cleared(edit self, cleared: Cleared) {
+  proved require has_later_offer(@history)
+
+  claim @comparison == old @comparison and @withdrawn == old @withdrawn
+  claim keeps_moves(old @standing, @standing) and offer_count(@history) == offer_count(old @history)
+
   var history = @history else panic("only a later offer clears a move")
   count = @standing.places.size
   if cleared.position >= history.group_ends.size or cleared.moves.any(move => move.who >= count) {
@@ -358,11 +386,34 @@ fn TransferList.restore_cleared(edit self, cleared: Cleared) {
 
 // Starts again from these moves, and makes these withdrawals in order.
 fn TransferList.replay(edit self, take offered: Staffing, withdrawn: [Size]) {
+  proved require is_part_of(@standing, offered) and are_possible(offered, withdrawn)
+  proved require has_later_offer(@history) or offered == @offered
+  proved require every who in withdrawn { stays(@standing, who) }
+
+  claim @comparison == old @comparison and @history == old @history
+  claim @offered == old offered and @withdrawn == withdrawn
+  claim keeps_moves(old @standing, @standing)
+
+  spec before = @standing
   @standing = offered
   @offered = offered
   @withdrawn = []
   @cancelled_by = Map()
-  for who in withdrawn { _ = @withdraw(who) }
+  for done, who in withdrawn {
+    invariant @comparison == old @comparison and @history == old @history
+    invariant @offered == old offered and @withdrawn == withdrawn[..done]
+
+    _ = @withdraw(who)
+  }
+
+  // A move that stood depends on nobody who was staying.
+  prove every who in 0..before.places.size {
+    stays(before, who) or first_cause(@offered, withdrawn, who) is none
+  } by {
+    if first_cause(@offered, withdrawn, who) is some(cause) {
+      dependence.dependents_stay(before, @offered, who, cause)
+    }
+  }
 }
 
 spec fn saved_form(list: TransferList) -> Saved {
