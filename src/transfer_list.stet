@@ -1,11 +1,11 @@
 // An issued list, and the file that keeps it. The file has all that the list needs, so it doesn't
 // change when the office's sheets do.
 import json { Json }
-import ./cleared { Cleared }
+import ./cleared { Cleared, is_waiting }
 import ./comparison { Comparison }
 import ./dependence { depends_on, is_part_of, stays, takes_post_of }
 import ./groups { Group }
-import ./history { History, Offer }
+import ./history { History, Offer, are_waiting }
 import ./offer { is_round_after }
 import ./roster { Post, Teacher }
 import ./round { Round, is_of_sheets }
@@ -162,6 +162,7 @@ pub fn TransferList.reoffer(edit self) -> Bool {
   claim if fails or not result { self == old self }
   claim if succeeds and result { @offered == @standing and @cancelled_by.is_empty() }
   claim if old @history is none { fails IssuedEarlier }
+  claim if is_settled(old @history, @withdrawn) { is_settled(@history, @withdrawn) }
   claim if succeeds {
     any offer.run_both_methods(_, _) returned comparison {
       adds_winner(old self, self, comparison)
@@ -199,6 +200,12 @@ pub fn TransferList.reoffer(edit self) -> Bool {
 // A version without `reinstate` kept none, but its lists still have the issue's moves. Any of those
 // that are found here and haven't been cleared out do no harm, since no move is restored twice.
 fn TransferList.cleared_moves(self) -> List<Cleared> {
+  claim if has_later_offer(@history) and @history?.cleared is some(kept) {
+    result == kept
+  } else {
+    every cleared in result { is_waiting(cleared, Set.of(@withdrawn)) }
+  }
+
   if not has_later_offer(@history) { return [] }
   if @history?.cleared is some(kept) { return kept }
 
@@ -219,6 +226,9 @@ fn TransferList.clear_groups(
   edit history: History,
   is_cleared: fn(Group) -> Bool,
 ) -> Set<Size> {
+  claim history.offers == old history.offers
+  claim if is_settled(@history, @withdrawn) { are_waiting(history, Set.of(@withdrawn)) }
+
   numbered = @numbered_groups()
   offer_numbers = history.offer_numbers()
   withdrawn = Set.of(@withdrawn)
@@ -246,6 +256,7 @@ pub fn TransferList.withdraw(edit self, who: Size) -> List<Size> {
 
   claim @comparison == old @comparison and @history == old @history and @offered == old @offered
   claim stays(@standing, who)
+  claim if is_settled(@history, old @withdrawn) { is_settled(@history, @withdrawn) }
   claim result.is_empty() == stays(old @standing, who)
   claim @withdrawn
     == if (old @withdrawn).has(who) { old @withdrawn } else { old @withdrawn + [who] }
@@ -325,15 +336,26 @@ pub spec fn is_reinstatement(was: TransferList, now: TransferList, who: Int) -> 
 
 spec fn offer_count(history: History?) -> Int? { history?.offers.size }
 
+// Every cleared move was kept, and depends on one of these withdrawals. That's so of a new list,
+// and each change to a list claims that it stays so.
+spec fn is_settled(history: History?, withdrawn: [Size]) -> Bool {
+  not has_later_offer(history) or history is some(kept) and are_waiting(kept, Set.of(withdrawn))
+}
+
 // Takes back a withdrawal, and returns the teachers whose moves that restores.
 pub fn TransferList.reinstate(edit self, who: Size) -> List<Size> {
   require @withdrawn.has(who)
 
-  claim is_reinstatement(old self, self, who)
+  claim is_reinstatement(old self, self, who) and is_settled(@history, @withdrawn)
   claim if succeeds {
     every other in 0..@standing.places.size {
       result.has(other) == (stays(old @standing, other) and not stays(@standing, other))
     }
+  }
+
+  // With no cleared move to restore, it's as if the teacher had never withdrawn.
+  claim if is_settled(old @history, @withdrawn) {
+    succeeds and @offered == old @offered and @history == old @history
   }
 
   before = copy @standing.places
@@ -341,7 +363,7 @@ pub fn TransferList.reinstate(edit self, who: Size) -> List<Size> {
   @replay(@offered, @withdrawn.filter(other => other != who))
   if has_later_offer(@history) and edit @history is some(history) {
     history.cleared = kept
-    released = history.release(who, Set.of(@withdrawn))
+    released = history.release(Set.of(@withdrawn))
     for cleared in reverse released { @restore_cleared(cleared) }
   }
 
@@ -356,10 +378,13 @@ fn TransferList.restore_cleared(edit self, cleared: Cleared) {
 
   claim @comparison == old @comparison and @withdrawn == old @withdrawn
   claim keeps_moves(old @standing, @standing) and offer_count(@history) == offer_count(old @history)
+  claim if is_settled(old @history, @withdrawn) { is_settled(@history, @withdrawn) }
 
   var history = @history else panic("only a later offer clears a move")
   count = @standing.places.size
-  if cleared.position >= history.group_ends.size or cleared.moves.any(move => move.who >= count) {
+  if cleared.position >= history.group_ends.size
+      or cleared.group.teachers.is_empty()
+      or cleared.moves.any(move => move.who >= count) {
     fail Damaged { reason: "it has a cancelled move that isn't there" }
   }
 
@@ -506,3 +531,21 @@ proof fn saved_form_is_enough(a: TransferList, b: TransferList) {
 }
 
 pub proof fn reads_back(list: TransferList) { claim TransferList.decode(list.encode()) == list }
+
+// A withdrawal that's taken back straight away leaves the very same list. Nothing calls this, since
+// it's only here for its claim.
+pub fn withdrawal_is_undone(list: TransferList, who: Size) -> Bool {
+  proved require who < list.standing.places.size and not list.withdrawn.has(who)
+  proved require is_settled(list.history, list.withdrawn)
+
+  claim succeeds and result
+
+  var undone = copy list
+  _ = undone.withdraw(who)
+  prove undone.withdrawn.filter(other => other != who) == list.withdrawn
+  _ = undone.reinstate(who)
+  prove undone.withdrawn == list.withdrawn
+  prove saved_form(undone) == saved_form(list)
+  proof saved_form_is_enough(undone, list)
+  undone == list
+}
