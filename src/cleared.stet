@@ -66,8 +66,6 @@ pub fn Cleared.possible_moves(self, standing: Staffing) -> Map<Size, Move> {
     // This teacher keeps their post, so whoever was to take it has to keep theirs, and so on.
     var kept = place
     while arriving.get(kept) is some(follower) and possible.swap_remove(follower) is not none {
-      invariant every other, _ in possible { stays(standing, other) }
-
       kept = standing.places[follower]
     }
   }

@@ -50,7 +50,6 @@ pub fn History.release(edit self, withdrawn: Set<Size>) -> List<Cleared> {
   before = copy @cleared else return []
   var kept = List<Cleared>(), released = List<Cleared>()
   for done, cleared in before {
-    invariant every each in kept { is_waiting(each, withdrawn) }
     invariant if are_waiting(old self, withdrawn) { kept == before[..done] and released.is_empty() }
 
     var rest = copy cleared

@@ -424,12 +424,7 @@ fn TransferList.replay(edit self, take offered: Staffing, withdrawn: [Size]) {
   @offered = offered
   @withdrawn = []
   @cancelled_by = Map()
-  for done, who in withdrawn {
-    invariant @comparison == old @comparison and @history == old @history
-    invariant @offered == old offered and @withdrawn == withdrawn[..done]
-
-    _ = @withdraw(who)
-  }
+  for who in withdrawn { _ = @withdraw(who) }
 
   // A move that stood depends on nobody who was staying.
   prove every who in 0..before.places.size {
