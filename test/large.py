@@ -75,6 +75,11 @@ assert re.search(rf"Circles and chains \(new\) +{granted} ", issued) and granted
 assert run("withdraw", longest[-1]).startswith(f"This cancels {len(longest)} moves.")
 assert checked_groups(run("show")) == [[] if group is longest else group for group in groups]
 
+# That withdrawal is taken back, and made again.
+assert [move[0] for move in MOVE.findall(run("reinstate", longest[-1]))] == longest
+assert run("show") == issued
+run("withdraw", longest[-1])
+
 # Some teachers withdraw, with a move or without, and then the freed posts are offered again.
 unmoved = sorted(set(own_post) - {teacher for group in groups for teacher in group})
 withdrawn = [longest[-1], *(group[-1] for group in rng.sample(groups, 3)), *rng.sample(unmoved, 2)]
@@ -88,3 +93,13 @@ assert added and set(MOVE.findall(shown)) == standing | added
 assert f"In all: {sum(map(len, checked_groups(shown)))} granted." in shown
 assert not set(withdrawn) & {teacher for teacher, _, _ in standing | added}
 assert run("reoffer") == "No more moves can be granted.\n"
+
+# The withdrawals are all taken back. That restores only moves from the issue, and undoes none of the offer's.
+restored = set()
+for teacher in dict.fromkeys(withdrawn):
+    restored |= set(MOVE.findall(run("reinstate", teacher)))
+shown = run("show")
+checked_groups(shown)
+print(f"{len(restored)} moves were restored after the offer")
+assert restored <= set(MOVE.findall(issued)) and set(MOVE.findall(shown)) == standing | added | restored
+assert "WITHDRAWN" not in shown and "CANCELLED" not in shown
