@@ -31,10 +31,10 @@
 - A mistake in a row, even an unqualified holder, is reported before any missing teacher. The message about missing teachers counts their posts, and names the first ten in the sheet's order.
 - A teacher may move to a post in another of their subjects. Nobody changes posts within their own school.
 - Where a school has several posts in one subject, the new method chooses among them to shorten groups: no group has two moves to the same school and subject, and nobody waits for a colleague while such a post stays vacant throughout.
-- A later offer shortens groups only among its own moves, so a group may have two moves to the same school and subject from different offers. It takes a post that nobody held at issue before an equal one that somebody leaves. Among posts that somebody leaves, it has no preference.
+- A later offer shortens groups only among its own moves, and a reinstatement shortens none, so a group may have two moves to the same school and subject from different offers. It takes a post that nobody held at issue before an equal one that somebody leaves. Among posts that somebody leaves, it has no preference.
 - Only posts in the same subject are exchanged to shorten groups. So a teacher may wait for a colleague while a post in their other subject is vacant at that school.
 - A circle has no largest size, so in a large network one withdrawal can cancel many moves.
-- Groups are numbered by their most senior teachers, and keep their numbers after withdrawals and offers. A cancelled move stays in its group, marked with who withdrew, until the next offer clears it out. A group with no move left then disappears, and its number is never used for another group.
+- Groups are numbered by their most senior teachers, and keep their numbers after withdrawals and offers. A cancelled move stays in its group, marked with who withdrew, until it's restored or the next offer clears it out. A group with no move left then disappears, and its number is never used for another group.
 - New moves that lead to a post which a standing move leaves join that move's group, at the top. Other new groups are numbered on from the highest number ever used.
 - A withdrawal from a chain cancels only that move and those behind it. The moves nearer the vacancy stand.
 - The methods are compared at the issue, which is offer 1, and at each later offer. A withdrawal by itself offers nothing to anyone.
@@ -43,7 +43,7 @@
 - A withdrawal by a teacher who has no move, or no longer has one, is recorded too, even in a list that an earlier version issued. A second one by the same teacher succeeds and changes nothing.
 - A teacher who's reinstated counts as not having withdrawn, and may withdraw again. `reinstate` runs no method, isn't an offer, and leaves each offer's counts and total as first printed.
 - A cancelled move is restored, with the post, group and offer number that it had, when the last withdrawal that it depends on is taken back. Until then it stays cancelled, and is put down to the first of those that are left.
-- A reinstatement never changes or cancels a move that stands. So a move that an offer has cleared out is restored only if its teacher has no standing move, and its post is empty or is left by another restored move. Otherwise it's gone for good, though its teacher may take part in later offers. If a teacher has two moves to restore, the one that was cancelled last comes first.
+- A reinstatement never changes or cancels a move that stands. So a move that an offer has cleared out is restored only if its teacher has no standing move, and its post is empty or is left by another restored move. Otherwise it's gone for good, though its teacher may take part in later offers. If a teacher has two moves to restore, one that still has a row in a group comes first, and then the one that was cleared out last.
 - A restored move to a post that somebody leaves is in that teacher's group, even if a later offer has put them in another one.
 - If a restored move needs the teacher or the post of a cancelled row, that group's cancelled rows are cleared out, as an offer would clear them.
 - A version without `reinstate` kept no record of a later offer's move once another offer had cleared it out, so that move can't be restored. The issue's moves can be.

@@ -15,6 +15,7 @@ Building needs Python 3.11 or later and a C compiler. Ship the whole of out/, wh
     out/transfers compare sample/posts.csv sample/teachers.csv
     out/transfers issue sample/posts.csv sample/teachers.csv --list out/june.json
     out/transfers withdraw T05 --list out/june.json
+    out/transfers reinstate T05 --list out/june.json
     out/transfers reoffer --list out/june.json
     out/transfers show --list out/june.json
 
@@ -36,14 +37,20 @@ Each teacher takes the post on the next line. So `withdraw` cancels a whole circ
 that teacher's move and those above it. Record a withdrawal even if the teacher has no move, so that
 they won't be offered one.
 
+`reinstate` takes back a withdrawal that was entered by mistake, and prints the moves that it restores.
+Each has the post, group and offer number that it had. A move isn't restored while it depends on another
+withdrawal. It's best done before the next `reoffer`, because no standing move is ever undone: a move
+is lost if a later offer has given its post to somebody else, or its teacher another move.
+
 `reoffer` runs both methods again, for the teachers who have a wish, have no move and haven't withdrawn.
 It offers their own posts and every post that's empty once the standing moves are made, and changes no
 move that stands. It reads no sheet, and can be run as often as you like. It saves the new moves in the
 same file, clears the cancelled rows out of the groups, and prints the groups that gained a move. A later
 offer's rows end with `offer 2`, `offer 3` and so on.
 
-`reoffer` refuses a list from a version that didn't have it, though `show` and `withdraw` still open
-one. Those versions can't open a list that this one issued.
+`reoffer` refuses a list from a version that didn't have it, though `show`, `withdraw` and `reinstate`
+still open one. Those versions can't open a list that this one issued. A version without `reinstate`
+can't open a list with a later offer once this one has added an offer or taken back a withdrawal.
 
 The two sheets are UTF-8 CSV files, and may have other columns too.
 
@@ -59,47 +66,55 @@ refused if it's neither or both. Without a `vacant` column, no post is vacant.
 A joining date is refused if its year is before 1950, or after the current year by the computer's clock,
 in UTC. A wrong date within those years isn't noticed, and counts for seniority.
 
-The exit code is 1 for a mistake in a sheet, a list or a teacher's id, or for a list that `reoffer`
-refuses. It's 2 for a wrong command line or a file that can't be read or written, and 3 if a method's
-answer can't be used. It's 4 if the output was lost, and then the list, the withdrawal or the offer has
-still been saved.
+The exit code is 1 for a mistake in a sheet, a list or a teacher's id, for reinstating a teacher who
+hasn't withdrawn, or for a list that `reoffer` refuses. It's 2 for a wrong command line or a file that
+can't be read or written, and 3 if a method's answer can't be used. It's 4 if the output was lost, and
+then the list or the change to it has still been saved.
 
-A made-up network of 20,000 teachers takes about a second, and one of 200,000 takes 10 to 20. An
-offer after a few withdrawals takes about a third as long.
+A made-up network of 20,000 teachers takes about a second, and one of 200,000 takes 10 to 30. An
+offer after a few withdrawals takes about a third as long, and a reinstatement about a tenth.
 
 ## What's proved, checked and tested
-**Checked on every run.** Both methods' lists, at the issue and at each offer, and any list that's read
-from a file, are refused unless nobody moves to a school that they didn't request, no post has two
-teachers, and everyone is qualified for their post. The check is proved to accept exactly those lists,
-for a roster that obeys the same rules before anyone moves. In a later offer, the same check refuses a
-method's list if it moves anyone who takes no part. "Qualified" means what the Python module said when
-the list was issued.
+**Checked on every run.** Both methods' lists, at the issue and at each offer, any list that's read
+from a file, and one that regains moves which an offer had cleared out, are refused unless nobody moves
+to a school that they didn't request, no post has two teachers, and everyone is qualified for their
+post. The check is proved to accept exactly those lists, for a roster that obeys the same rules before
+anyone moves. In a later offer, the same check refuses a method's list if it moves anyone who takes no
+part. "Qualified" means what the Python module said when the list was issued.
 
 **Proved.**
 - **The check is about the real roster.** Each row of the sheets is one post or one teacher, who has
   the post and the wishes that the row names. Ranking neither adds nor drops a teacher, and each keeps
   their own post and wishes. The old module's answers are applied to the teachers that they were about.
-- **No occupied post is given away.** In a new list, after any offers and withdrawals, whoever moves
-  goes to a post whose row says that it's vacant, or whose holder moves out. No row holds a post that's
-  marked vacant.
+- **No occupied post is given away.** In a new list, after any offers, withdrawals and reinstatements,
+  whoever moves goes to a post whose row says that it's vacant, or whose holder moves out. No row holds
+  a post that's marked vacant.
 - The old module is never asked to rank or pair a teacher from the sheets whose joining year is outside
   those allowed. A later offer gives it no joining dates.
 - Spellings that count as the same are one school or one subject among the posts, and no two teachers
   have the same id. A misspelled name counts as a different one.
 - A new list starts as the old method's if that grants more requests, and otherwise as the new method's.
-- **Withdrawals.** A list is always the one that the issue or its latest offer left, less exactly the
-  moves that depend on a teacher who withdrew. Each cancelled move is put down to the first withdrawal
-  that it depended on. Every withdrawal is recorded, and that teacher is in their own post from then on.
+- **Withdrawals.** The moves that stand are always those in the groups, less exactly the ones that
+  depend on a teacher who has withdrawn. Each cancelled move is put down to the first withdrawal that it
+  depends on. Every withdrawal is recorded, and that teacher is in their own post until they're
+  reinstated. A withdrawal leaves the list only when `reinstate` names that teacher.
+- **Reinstating.** It removes just that withdrawal, changes no standing move and adds no offer. Unless
+  there are moves to restore that an offer had cleared out, it leaves the groups' moves as they are, so
+  it restores just those that depend on no other withdrawal. Withdrawing and being reinstated straight
+  away leaves the very same list. That last rule is only tested for a list whose latest offer was made
+  by an earlier version.
 - **Offers.** Both methods are given the wishes of just those who take part. What's added is the old
   method's moves if it grants more, and otherwise the new method's. If they pass the check, no standing
   move changes, and nobody who withdrew moves. An offer that grants nothing or fails leaves the list as
   it was, and a list from an earlier version gets none.
-- The three rules of the check hold for the whole list after any run of offers and withdrawals.
+- The three rules of the check hold for the whole list after any run of offers, withdrawals and
+  reinstatements.
 - **Saving.** A list reads back as it was saved, with its offers and withdrawals. `issue` saves the
   list that it worked out. `withdraw` saves the list that it read, with every earlier offer and
   withdrawal and with the teacher that it names staying. `reoffer` saves the list that it read, with
-  every withdrawal and standing move, and with the winning method's moves added. None prints its answer
-  until the save has succeeded, and nothing else writes a file.
+  every withdrawal and standing move, and with the winning method's moves added. `reinstate` saves the
+  list that it read, with every standing move and every withdrawal but the one that it names. None
+  prints its answer until the save has succeeded, and nothing else writes a file.
 - **Groups.** Every move is in exactly one group, which is a whole circle or a whole chain, and no group
   waits for another. Shortening the groups changes nobody's school or subject.
 
@@ -127,6 +142,8 @@ the list was issued.
 - That an offer gives the schools and counts that a second list would, from sheets cut down by hand to
   those who take part. That, the groups' numbers and what `show` and `reoffer` print are compared with a
   model on 300 runs of offers and withdrawals.
+- Which moves are restored after an offer has cleared them out, the group and offer numbers of any
+  restored move, and what `reinstate` prints. They're compared with the model on 300 more runs.
 - That a list from an earlier version reads as it did, and that the clock changes no list.
 - That a save survives crashes, disk faults and commands that run at once.
 
