@@ -136,7 +136,9 @@ part. "Qualified" means what the Python module said when the list was issued.
   school or a subject is typed.
 - That the search respects seniority and finds each teacher's best school. It's compared with trying
   every arrangement on 2,000 small networks, and with a second model on 360 of up to 138 posts. Its
-  time is limited on twelve shapes of network, each with 40,000 posts in one subject.
+  time is limited on twelve shapes of network, each with 40,000 posts in one subject, by
+  slow/crowded.py. That isn't among the usual tests, so run it in an empty folder, with `PROGRAM` set to
+  the built program.
 - That groups are as short as NOTES.md says and in its order, and that the printed lines and counts are
   right.
 - That an offer gives the schools and counts that a second list would, from sheets cut down by hand to
