@@ -78,17 +78,17 @@ offer after a few withdrawals takes about a third as long, and a reinstatement a
 **Checked on every run.** Both methods' lists, at the issue and at each offer, any list that's read
 from a file, and one that regains moves which an offer had cleared out, are refused unless nobody moves
 to a school that they didn't request, no post has two teachers, and everyone is qualified for their
-post. The check is proved to accept exactly those lists, for a roster that obeys the same rules before
-anyone moves. In a later offer, the same check refuses a method's list if it moves anyone who takes no
+post. The check is proved to accept a list just if those three rules hold, both before and after its
+moves. In a later offer, the same check refuses a method's list if it moves anyone who takes no
 part. "Qualified" means what the Python module said when the list was issued.
 
 **Proved.**
 - **The check is about the real roster.** Each row of the sheets is one post or one teacher, who has
   the post and the wishes that the row names. Ranking neither adds nor drops a teacher, and each keeps
   their own post and wishes. The old module's answers are applied to the teachers that they were about.
-- **No occupied post is given away.** In a new list, after any offers, withdrawals and reinstatements,
-  whoever moves goes to a post whose row says that it's vacant, or whose holder moves out. No row holds
-  a post that's marked vacant.
+- **No occupied post is given away.** Whoever moves goes to a post whose row says that it's vacant, or
+  whose holder moves out. That stays so after any offers, withdrawals and reinstatements. No teacher's
+  row holds a post that's marked vacant.
 - The old module is never asked to rank or pair a teacher from the sheets whose joining year is outside
   those allowed. A later offer gives it no joining dates.
 - Spellings that count as the same are one school or one subject among the posts, and no two teachers
@@ -98,15 +98,14 @@ part. "Qualified" means what the Python module said when the list was issued.
   depend on a teacher who has withdrawn. Each cancelled move is put down to the first withdrawal that it
   depends on. Every withdrawal is recorded, and that teacher is in their own post until they're
   reinstated. A withdrawal leaves the list only when `reinstate` names that teacher.
-- **Reinstating.** It removes just that withdrawal, changes no standing move and adds no offer. Unless
-  there are moves to restore that an offer had cleared out, it leaves the groups' moves as they are, so
-  it restores just those that depend on no other withdrawal. Withdrawing and being reinstated straight
-  away leaves the very same list. That last rule is only tested for a list whose latest offer was made
-  by an earlier version.
+- **Reinstating.** It removes just that withdrawal, changes no standing move and adds no offer.
+- **Restoring moves.** Withdrawing and being reinstated straight away leaves the very same list. At any
+  time, `reinstate` restores just the cancelled rows that depend on no other withdrawal. That second
+  rule isn't proved if it also has to deal with moves that an offer had cleared out.
 - **Offers.** Both methods are given the wishes of just those who take part. What's added is the old
   method's moves if it grants more, and otherwise the new method's. If they pass the check, no standing
   move changes, and nobody who withdrew moves. An offer that grants nothing or fails leaves the list as
-  it was, and a list from an earlier version gets none.
+  it was, and a list from a version without `reoffer` gets none.
 - The three rules of the check hold for the whole list after any run of offers, withdrawals and
   reinstatements.
 - **Saving.** A list reads back as it was saved, with its offers and withdrawals. `issue` saves the
@@ -124,6 +123,11 @@ part. "Qualified" means what the Python module said when the list was issued.
   only tested.
 - They take the office's word for a vacancy. If a post is wrongly marked vacant and its teacher's row is
   missing too, it can be given away.
+- They don't cover what an earlier version did. One without `reoffer` recorded no withdrawal by a
+  teacher who had no move left, and may have given away an occupied post. `reinstate` can bring back
+  that teacher's move, or the move into that post, so on such a list check the rows that it prints.
+- The rules on restoring moves aren't proved for a list on which a version without `reinstate` ran
+  `reoffer`, even if this version has made an offer since.
 - They end before the text that's printed, and at the standard library's calls that save a file.
 - They don't say that a fair roster is accepted, or that a command ends without a crash.
 - A saved list is checked against the roster that's in its file. An edit by hand that keeps the rules,
@@ -146,6 +150,7 @@ part. "Qualified" means what the Python module said when the list was issued.
   model on 300 runs of offers and withdrawals.
 - Which moves are restored after an offer has cleared them out, the group and offer numbers of any
   restored move, and what `reinstate` prints. They're compared with the model on 300 more runs.
+  REVIEWS.md has a case in which a move is wrongly left out.
 - That a list from an earlier version reads as it did, and that the clock changes no list.
 - That a save survives crashes, disk faults and commands that run at once.
 
