@@ -1031,3 +1031,28 @@ test "a cleared move that was edited to break a rule isn't restored" with scenar
     expect read_file("list") == edited
   })
 }
+
+// An earlier version saved this. T1 to T4 formed a circle. T1 withdrew, an offer sent T2 to a
+// vacancy, and then T3 withdrew with no move to cancel.
+const list_with_held_circle: [u8] = embed "../test/data/list_with_held_circle.json"
+
+test "a withdrawal doesn't hold back moves that can be made without it" with scenarios {
+  with_sample(() => {
+    write_file("list", list_with_held_circle)
+    expect_printed(reinstatement("T1"), """
+      The withdrawal of T1 (Anu) is taken back.
+      This restores 2 moves.
+        T4  Deepa  D (D1)  -> A (A1)  Maths  choice 1
+        T1  Anu    A (A1)  -> B (B1)  Maths  choice 1
+      In all: 3 granted.
+
+      """)
+    expect_printed(reinstatement("T3"), """
+      The withdrawal of T3 (Chitra) is taken back.
+      This restores 1 move.
+        T3  Chitra  C (C1)  -> D (D1)  Maths  choice 1
+      In all: 4 granted.
+
+      """)
+  })
+}
