@@ -1056,3 +1056,21 @@ test "a withdrawal doesn't hold back moves that can be made without it" with sce
       """)
   })
 }
+
+// An earlier version saved this. T5 and T1 withdrew, there was an offer, T2 withdrew, there was
+// another offer, and T1 was reinstated.
+const list_with_three_offers: [u8] = embed "../test/data/list_with_three_offers.json"
+
+test "a post is free if a restored move from another offer leaves it" with scenarios {
+  with_sample(() => {
+    write_file("list", list_with_three_offers)
+    expect_printed(reinstatement("T2"), """
+      The withdrawal of T2 (Biju) is taken back.
+      This restores 2 moves.
+        T3  Chitra  C (C1)  -> B (B1)  Maths  choice 2  offer 2
+        T2  Biju    B (B1)  -> A (A1)  Maths  choice 1
+      In all: 4 granted.
+
+      """)
+  })
+}
