@@ -51,26 +51,46 @@ pub fn Cleared.release(edit self, withdrawn: Set<Size>) -> Cleared {
   Cleared { position: @position, group: @group, moves }
 }
 
-// Returns the moves that can be made without changing one that stands, by their teachers.
-pub fn Cleared.possible_moves(self, standing: Staffing) -> Map<Size, Move> {
+// Chooses among these moves, preferring the first, until no more can be made without changing one
+// that stands. Returns them by their teachers.
+pub fn choose_moves(moves: [Move], standing: Staffing) -> Map<Size, Move> {
   claim every who, _ in result { stays(standing, who) }
 
-  idle = @moves.filter(move => not standing.is_moved(move.who))
-  arriving = Map.of(idle, move => (move.post, move.who))
-  var possible = Map.of(idle, move => (move.who, move))
-  for who, place in standing.places {
-    invariant every other, _ in possible { stays(standing, other) }
+  idle = moves.filter(move => not standing.is_moved(move.who))
+  var untried = idle.reversed().group_by(move => move.who)
+  var holders = Map<Size, Size>(), chosen = Map<Size, Move>()
+  for who, place in standing.places { holders[place] = who }
 
-    if possible.has(who) { continue }
+  for first in idle {
+    if chosen.has(first.who) { continue }
 
-    // This teacher keeps their post, so whoever was to take it has to keep theirs, and so on.
-    var kept = place
-    while arriving.get(kept) is some(follower) and possible.swap_remove(follower) is not none {
-      kept = standing.places[follower]
+    // Each move in the line is to the post of the next one's teacher.
+    var line: List<Move> = [first], positions = Map.of_pairs([(first.who, Size(0))])
+    while line.size > 0 {
+      holder = holders.get(line[line.size - 1].post)
+      if holder is some(who) and not positions.has(who) {
+        if not chosen.has(who) and untried.get_or_insert(who, []).pop() is some(next) {
+          positions[who] = line.size
+          line.push(next)
+        } else {
+          _ = positions.swap_remove(line.remove(line.size - 1).who)  // That holder can't leave.
+        }
+
+        continue
+      }
+
+      // The line ends at an empty post, or has come around to one of its own teachers.
+      ready = line.split_off(if holder is some(who) { positions[who] } else { 0 })
+      _ = holders.swap_remove(standing.places[ready[0].who])
+      for move in ready {
+        _ = positions.swap_remove(move.who)
+        holders[move.post] = move.who
+        chosen[move.who] = move
+      }
     }
   }
 
-  possible
+  chosen
 }
 
 // A withdrawal cancels a whole circle, or a chain from its top down to that teacher.

@@ -62,10 +62,23 @@ pub fn History.release(edit self, withdrawn: Set<Size>) -> List<Cleared> {
   released
 }
 
-// Gives these moves, from this cleared group, the numbers that they had.
-pub fn History.renumber(edit self, cleared: Cleared, restored: Map<Size, Move>) {
-  last = cleared.group.last_teacher()
-  if restored.has(last) { @group_ends[cleared.position] = last }
+// Gives the moves that were restored from these cleared groups the numbers that they had. One of
+// `groups` that ends with such a move takes that move's number, unless it's in use.
+pub fn History.renumber(
+  edit self,
+  released: [Cleared],
+  restored: Map<Size, Move>,
+  groups: [Group],
+) {
+  var positions = Map<Move, Size>()
+  for cleared in released {
+    for move in cleared.moves { positions[move] = cleared.position }
+  }
+
+  for group in groups {
+    last = restored.get(group.last_teacher()) else continue
+    if @group_ends[positions[last]] is none { @group_ends[positions[last]] = last.who }
+  }
 
   for index, edit offer in @offers {
     offer.moved.retain(who => not restored.has(who))

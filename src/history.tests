@@ -72,34 +72,55 @@ fn Office.reinstate(edit self, who: Size) {
   @withdrawn.retain(other => other != who)
   for other in copy @withdrawn { @withdraw(other) }
 
+  var free = List<Slip>()
   for at in reverse 0..@drawer.size {
-    free = @drawer[at].filter(slip => not slip.needs.any(other => @withdrawn.has(other)))
+    free.extend(@drawer[at].filter(slip => not slip.needs.any(other => @withdrawn.has(other))))
     @drawer[at].retain(slip => not free.has(slip))
-    if free.first() is some(first) {
-      @restore(first.index, free.map(slip => Row { ..slip.row, cause: none }))
+  }
+
+  @restore(@choose(free))
+}
+
+// Follows the first slip to its post's holder, and so on by each holder's first slip. If that leads
+// to an empty post or around a circle, those moves are made. If not, the last slip is no use.
+fn Office.choose(self, take slips: List<Slip>) -> List<Slip> {
+  var places = @places(), chosen = List<Slip>()
+  loop {
+    slips.retain(slip => places[slip.row.who] == @own_post(slip.row.who))
+    var line: List<Slip> = [slips.first() else return chosen]
+    while places.find(line[line.size - 1].row.post) is some(holder) {
+      if line.find_where(slip => slip.row.who == holder) is some(start) {
+        line.remove_range(0, start)
+        break
+      }
+
+      line.push(slips.first_where(slip => slip.row.who == holder) else {
+        slips.retain(slip => slip != line[line.size - 1])
+        line.clear()
+        break
+      })
     }
+
+    for slip in line { places[slip.row.who] = slip.row.post }
+    chosen.extend(line)
   }
 }
 
-// Writes back the rows that change no standing move and put no second teacher in a post.
-fn Office.restore(edit self, index: Size, take rows: List<Row>) {
-  rows.retain(row => not @standing().any(other => other.who == row.who))
-  for _ in 0..rows.size {
-    var places = @places()
-    for row in rows { places[row.who] = row.post }
-    rows.retain(row => places.count(place => place == row.post) == 1)
-  }
-
-  for other in 0..@groups.size {
-    if @groups[other].any(was => rows.any(row => row.who == was.who or row.post == was.post)) {
-      @clear(other)
+// Writes these slips' rows back into the groups.
+fn Office.restore(edit self, slips: [Slip]) {
+  var rows = slips.map(slip => Row { ..slip.row, cause: none }).sorted_by(row => row.who)
+  for index in 0..@groups.size {
+    if @groups[index].any(was => rows.any(row => row.who == was.who or row.post == was.post)) {
+      @clear(index)
     }
   }
 
-  for other in 0..@groups.size { @groups[other] = @with_followers(@groups[other], edit rows) }
-  if not rows.is_empty() {
-    expect @groups[index].is_empty()
-    @groups[index] = rows
+  for index in 0..@groups.size { @groups[index] = @with_followers(@groups[index], edit rows) }
+  while not rows.is_empty() {
+    group = @next_group(edit rows)
+    last = slips.first_where(slip => slip.row.who == group[group.size - 1].who)
+      else panic("each row is from a slip")
+    if @groups[last.index].is_empty() { @groups[last.index] = group } else { @groups.push(group) }
   }
 }
 
@@ -137,14 +158,17 @@ fn Office.add_moves(edit self, after: [Size]) {
     @groups[index] = @with_followers(@groups[index], edit new)
   }
 
-  while not new.is_empty() {
-    var rows: List<Row> = [new.remove(0)]
-    while new.find_where(row => @own_post(row.who) == rows[rows.size - 1].post) is some(next) {
-      rows.push(new.remove(next))
-    }
+  while not new.is_empty() { @groups.push(@next_group(edit new)) }
+}
 
-    @groups.push(@with_followers(rows, edit new))
+// Takes out the first row, and those that have to move with it.
+fn Office.next_group(self, edit new: List<Row>) -> List<Row> {
+  var rows: List<Row> = [new.remove(0)]
+  while new.find_where(row => @own_post(row.who) == rows[rows.size - 1].post) is some(next) {
+    rows.push(new.remove(next))
   }
+
+  @with_followers(rows, edit new)
 }
 
 fn Office.with_followers(self, take rows: List<Row>, edit new: List<Row>) -> List<Row> {

@@ -1,7 +1,7 @@
 // An issued list, and the file that keeps it. The file has all that the list needs, so it doesn't
 // change when the office's sheets do.
 import json { Json }
-import ./cleared { Cleared, is_waiting }
+import ./cleared { Cleared, choose_moves, is_waiting }
 import ./comparison { Comparison }
 import ./dependence { depends_on, is_part_of, stays, takes_post_of }
 import ./groups { Group }
@@ -364,7 +364,7 @@ pub fn TransferList.reinstate(edit self, who: Size) -> List<Size> {
   if has_later_offer(@history) and edit @history is some(history) {
     history.cleared = kept
     released = history.release(Set.of(@withdrawn))
-    for cleared in reverse released { @restore_cleared(cleared) }
+    if not released.is_empty() { @restore_cleared(released) }
   }
 
   List
@@ -372,8 +372,8 @@ pub fn TransferList.reinstate(edit self, who: Size) -> List<Size> {
     .filter(teacher => @standing.places[teacher] != before[teacher])
 }
 
-// Restores those of a cleared group's moves that disturb no standing move.
-fn TransferList.restore_cleared(edit self, cleared: Cleared) {
+// Restores those of these cleared groups' moves that disturb no standing move.
+fn TransferList.restore_cleared(edit self, released: [Cleared]) {
   proved require has_later_offer(@history)
 
   claim @comparison == old @comparison and @withdrawn == old @withdrawn
@@ -382,13 +382,15 @@ fn TransferList.restore_cleared(edit self, cleared: Cleared) {
 
   var history = @history else panic("only a later offer clears a move")
   count = @standing.places.size
-  if cleared.position >= history.group_ends.size
-      or cleared.group.teachers.is_empty()
-      or cleared.moves.any(move => move.who >= count) {
-    fail Damaged { reason: "it has a cancelled move that isn't there" }
+  for cleared in released {
+    if cleared.position >= history.group_ends.size
+        or cleared.group.teachers.is_empty()
+        or cleared.moves.any(move => move.who >= count) {
+      fail Damaged { reason: "it has a cancelled move that isn't there" }
+    }
   }
 
-  restored = cleared.possible_moves(@standing)
+  restored = choose_moves(released.reversed().flat_map(cleared => copy cleared.moves), @standing)
   if restored.is_empty() { return }
 
   // A cancelled row that has the teacher or the post of a restored move has to make way for it.
@@ -404,7 +406,7 @@ fn TransferList.restore_cleared(edit self, cleared: Cleared) {
 
   offered = Staffing.checked(@offered.round, places)
     else fail Damaged { reason: "its moves break a rule" }
-  history.renumber(cleared, restored)
+  history.renumber(released, restored, groups.find_groups(offered.round.own_posts(), places))
   @history = history
   @replay(offered, @withdrawn)
 }

@@ -253,6 +253,13 @@ test "a cancelled row makes way for a restored move, and can be restored in its 
   expect numbered(list) == [[], [1, 2]] and report.list_text(list).count("offer 2") == 2
 }
 
+test "moves from two offers are restored as a circle, which takes its last move's number" {
+  var list = offered_after(round_of("A B C D E F X Y", "F>Y B>CA C>X A>YB D>X E>Y"), [0, 2])
+  expect numbered(list) == [[], [], [1, 3], [4]] and list.withdraw(3) == [3, 1] and list.reoffer()
+  expect list.reinstate(2) == [] and list.reinstate(3) == [1, 3]
+  expect numbered(list) == [[], [1, 3], [], [4], [5]]
+}
+
 test "a list with cleared moves and any digit changed is refused or restored, and never crashes" {
   saved = offered_after(round_of("A B C D E", "A>B B>A C>E D>E"), [0, 2]).encode().into_bytes()
   for position, byte in saved {
