@@ -12,15 +12,6 @@ pub data Cleared {
   moves: List<Move>,  // those of the teachers at its top
 }
 
-// Each of its moves depends on one of these withdrawals.
-pub spec fn is_waiting(cleared: Cleared, withdrawn: Set<Size>) -> Bool {
-  teachers = cleared.group.teachers
-  not cleared.moves.is_empty() and any at in 0..teachers.size {
-    withdrawn.has(teachers[at])
-      and cleared.moves.size <= if cleared.group.kind is :circle { teachers.size } else { at + 1 }
-  }
-}
-
 const issue_number = 1
 
 // Returns none if these withdrawals cancel nothing in the group.
@@ -31,8 +22,6 @@ pub fn Cleared.of(
   offer_numbers: Map<Size, Int>,
   withdrawn: Set<Size>,
 ) -> Cleared? {
-  claim if result is some(cleared) { is_waiting(cleared, withdrawn) }
-
   moves = group.teachers[..cancelled_count(group, withdrawn)].map(who => Move {
     who,
     post: offered.places[who],
@@ -44,9 +33,6 @@ pub fn Cleared.of(
 
 // Takes out and returns the moves that depend on none of these withdrawals.
 pub fn Cleared.release(edit self, withdrawn: Set<Size>) -> Cleared {
-  claim @moves.is_empty() or is_waiting(self, withdrawn)
-  claim if is_waiting(old self, withdrawn) { self == old self and result.moves.is_empty() }
-
   moves = @moves.split_off(min(cancelled_count(@group, withdrawn), @moves.size))
   Cleared { position: @position, group: @group, moves }
 }

@@ -1,6 +1,6 @@
 // What a list remembers of its offers after the issue, in order to print them and to restore
 // the moves that they cleared out.
-import ./cleared { Cleared, Move, is_waiting }
+import ./cleared { Cleared, Move }
 import ./comparison { Counts }
 import ./groups { Group }
 
@@ -35,23 +35,14 @@ pub fn History.offer_numbers(self) -> Map<Size, Int> {
   numbers
 }
 
-// The cleared moves were kept, and each depends on one of these withdrawals.
-pub spec fn are_waiting(history: History, withdrawn: Set<Size>) -> Bool {
-  history.cleared is some(kept) and every cleared in kept { is_waiting(cleared, withdrawn) }
-}
-
 // Takes out the cleared moves that depend on none of these withdrawals. Returns them in the order
 // that they were cleared.
 pub fn History.release(edit self, withdrawn: Set<Size>) -> List<Cleared> {
   claim @offers == old @offers
-  claim if old @cleared is not none { are_waiting(self, withdrawn) }
-  claim if are_waiting(old self, withdrawn) { self == old self and result.is_empty() }
 
   before = copy @cleared else return []
   var kept = List<Cleared>(), released = List<Cleared>()
-  for done, cleared in before {
-    invariant if are_waiting(old self, withdrawn) { kept == before[..done] and released.is_empty() }
-
+  for cleared in before {
     var rest = copy cleared
     free = rest.release(withdrawn)
     if not rest.moves.is_empty() { kept.push(rest) }

@@ -1,11 +1,11 @@
 // An issued list, and the file that keeps it. The file has all that the list needs, so it doesn't
 // change when the office's sheets do.
 import json { Json }
-import ./cleared { Cleared, choose_moves, is_waiting }
+import ./cleared { Cleared, choose_moves }
 import ./comparison { Comparison }
 import ./dependence { depends_on, is_part_of, stays, takes_post_of }
 import ./groups { Group }
-import ./history { History, Offer, are_waiting }
+import ./history { History, Offer }
 import ./offer { is_round_after }
 import ./roster { Post, Teacher }
 import ./round { Round, is_of_sheets }
@@ -18,12 +18,17 @@ pub type TransferList {
   pub readonly standing: Staffing,  // that, less the moves that have been cancelled since
   pub readonly withdrawn: List<Size>,  // in the order that they withdrew, with a move or without
   pub readonly cancelled_by: Map<Size, Size>,  // whose withdrawal cancelled each of those moves
+
+  // Those who have withdrawn since the latest offer, or since an older withdrawal was last taken
+  // back. It's none until there's a later offer, and in a list that an earlier version saved.
+  pub readonly recent: List<Size>?,
 }
   claim @offered.round == @comparison.swaps.round
   claim has_later_offer(@history) or @offered == @comparison.winning_list()
   claim is_outcome(@offered, @withdrawn, @standing, @cancelled_by)
   claim are_possible(@offered, @withdrawn)
   claim every who in @withdrawn { stays(@standing, who) }
+  claim every who in @recent else [] { @withdrawn.has(who) }
 
 fn has_later_offer(history: History?) -> Bool {
   history is some(kept) and not kept.offers.is_empty()
@@ -102,6 +107,7 @@ data Saved {
   withdrawn: List<Size> = [],
   history: History? = none,
   offered: List<Size>? = none,  // none until there's a later offer
+  recent: List<Size>? = none,
 }
 
 Saved is Json { is_saved = true }
@@ -124,6 +130,7 @@ pub fn TransferList.issue(take comparison: Comparison) -> TransferList {
     standing: offered,
     withdrawn: [],
     cancelled_by: Map(),
+    recent: none,
   }
 }
 
@@ -162,7 +169,6 @@ pub fn TransferList.reoffer(edit self) -> Bool {
   claim if fails or not result { self == old self }
   claim if succeeds and result { @offered == @standing and @cancelled_by.is_empty() }
   claim if old @history is none { fails IssuedEarlier }
-  claim if is_settled(old @history, @withdrawn) { is_settled(@history, @withdrawn) }
   claim if succeeds {
     any offer.run_both_methods(_, _) returned comparison {
       adds_winner(old self, self, comparison)
@@ -194,17 +200,15 @@ pub fn TransferList.reoffer(edit self) -> Bool {
   @history = history
   @offered = @standing
   @cancelled_by = Map()
+  @recent = []
   true
 }
 
 // A version without `reinstate` kept none, but its lists still have the issue's moves. Any of those
 // that are found here and haven't been cleared out do no harm, since no move is restored twice.
 fn TransferList.cleared_moves(self) -> List<Cleared> {
-  claim if has_later_offer(@history) and @history?.cleared is some(kept) {
-    result == kept
-  } else {
-    every cleared in result { is_waiting(cleared, Set.of(@withdrawn)) }
-  }
+  claim if not has_later_offer(@history) { result.is_empty() }
+  claim if has_later_offer(@history) and @history?.cleared is some(kept) { result == kept }
 
   if not has_later_offer(@history) { return [] }
   if @history?.cleared is some(kept) { return kept }
@@ -227,7 +231,6 @@ fn TransferList.clear_groups(
   is_cleared: fn(Group) -> Bool,
 ) -> Set<Size> {
   claim history.offers == old history.offers
-  claim if is_settled(@history, @withdrawn) { are_waiting(history, Set.of(@withdrawn)) }
 
   numbered = @numbered_groups()
   offer_numbers = history.offer_numbers()
@@ -256,10 +259,16 @@ pub fn TransferList.withdraw(edit self, who: Size) -> List<Size> {
 
   claim @comparison == old @comparison and @history == old @history and @offered == old @offered
   claim stays(@standing, who)
-  claim if is_settled(@history, old @withdrawn) { is_settled(@history, @withdrawn) }
   claim result.is_empty() == stays(old @standing, who)
   claim @withdrawn
     == if (old @withdrawn).has(who) { old @withdrawn } else { old @withdrawn + [who] }
+  claim @recent
+    == if (old @withdrawn).has(who) or not has_later_offer(@history) {
+      old @recent
+    } else {
+      (old @recent else []) + [who]
+    }
+
   claim if result.is_empty() {
     @standing == old @standing and @cancelled_by == old @cancelled_by
   }
@@ -307,7 +316,11 @@ pub fn TransferList.withdraw(edit self, who: Size) -> List<Size> {
     dependence.dependents_move(offered, other, who)
   }
 
-  if not @withdrawn.has(who) { @withdrawn.push(who) }
+  if not @withdrawn.has(who) {
+    @withdrawn.push(who)
+    if has_later_offer(@history) { @recent = (@recent else []) + [who] }
+  }
+
   for done, teacher in cancelled {
     invariant every other: Size {
       @cancelled_by.get(other)
@@ -336,17 +349,11 @@ pub spec fn is_reinstatement(was: TransferList, now: TransferList, who: Int) -> 
 
 spec fn offer_count(history: History?) -> Int? { history?.offers.size }
 
-// Every cleared move was kept, and depends on one of these withdrawals. That's so of a new list,
-// and each change to a list claims that it stays so.
-spec fn is_settled(history: History?, withdrawn: [Size]) -> Bool {
-  not has_later_offer(history) or history is some(kept) and are_waiting(kept, Set.of(withdrawn))
-}
-
 // Takes back a withdrawal, and returns the teachers whose moves that restores.
 pub fn TransferList.reinstate(edit self, who: Size) -> List<Size> {
   require @withdrawn.has(who)
 
-  claim is_reinstatement(old self, self, who) and is_settled(@history, @withdrawn)
+  claim is_reinstatement(old self, self, who)
   claim if succeeds {
     every other in 0..@standing.places.size {
       result.has(other) == (stays(old @standing, other) and not stays(@standing, other))
@@ -354,17 +361,24 @@ pub fn TransferList.reinstate(edit self, who: Size) -> List<Size> {
   }
 
   // With no cleared move to restore, it's as if the teacher had never withdrawn.
-  claim if is_settled(old @history, @withdrawn) {
-    succeeds and @offered == old @offered and @history == old @history
+  claim if (old @recent else []).has(who) or (old self).cleared_moves().is_empty() {
+    succeeds
+      and @offered == old @offered
+      and @history == old @history
+      and @recent == (old @recent).map(recent => recent.filter(other => other != who))
   }
 
   before = copy @standing.places
   kept = @cleared_moves()
+  recent = copy @recent
   @replay(@offered, @withdrawn.filter(other => other != who))
-  if has_later_offer(@history) and edit @history is some(history) {
+  if kept.is_empty() or (recent else []).has(who) {
+    @recent = recent.map(teachers => teachers.filter(other => other != who))
+  } else if edit @history is some(history) {
     history.cleared = kept
     released = history.release(Set.of(@withdrawn))
     if not released.is_empty() { @restore_cleared(released) }
+    @recent = []
   }
 
   List
@@ -378,7 +392,6 @@ fn TransferList.restore_cleared(edit self, released: [Cleared]) {
 
   claim @comparison == old @comparison and @withdrawn == old @withdrawn
   claim keeps_moves(old @standing, @standing) and offer_count(@history) == offer_count(old @history)
-  claim if is_settled(old @history, @withdrawn) { is_settled(@history, @withdrawn) }
 
   var history = @history else panic("only a later offer clears a move")
   count = @standing.places.size
@@ -426,6 +439,7 @@ fn TransferList.replay(edit self, take offered: Staffing, withdrawn: [Size]) {
   @offered = offered
   @withdrawn = []
   @cancelled_by = Map()
+  @recent = none
   for who in withdrawn { _ = @withdraw(who) }
 
   // A move that stood depends on nobody who was staying.
@@ -446,6 +460,7 @@ spec fn saved_form(list: TransferList) -> Saved {
     withdrawn: list.withdrawn,
     history: list.history,
     offered: if has_later_offer(list.history) { list.offered.places } else { none },
+    recent: list.recent,
   }
 }
 
@@ -465,6 +480,7 @@ pub fn TransferList.encode(self) -> Text {
     withdrawn: @withdrawn,
     history: @history,
     offered: if has_later_offer(@history) { @offered.places } else { none },
+    recent: @recent,
   }) + "\n"
 }
 
@@ -505,11 +521,13 @@ fn restore(saved: Saved) -> TransferList {
     standing: offered,
     withdrawn: [],
     cancelled_by: Map(),
+    recent: none,
   }
 
   // Those who withdrew before the latest offer have no move in it, so they cancel nothing here.
   for done, who in saved.withdrawn {
-    invariant saved_form(list) == Saved { ..saved, withdrawn: saved.withdrawn[..done] }
+    invariant saved_form(list)
+      == Saved { ..saved, withdrawn: saved.withdrawn[..done], recent: list.recent }
 
     if who >= saved.round.teachers.size or list.withdrawn.has(who) {
       fail Damaged { reason: "it has a withdrawal from a move that isn't there" }
@@ -518,6 +536,11 @@ fn restore(saved: Saved) -> TransferList {
     _ = list.withdraw(who)
   }
 
+  if (saved.recent else []).any(who => not list.withdrawn.has(who)) {
+    fail Damaged { reason: "it has a withdrawal from a move that isn't there" }
+  }
+
+  list.recent = saved.recent
   list
 }
 
@@ -529,11 +552,11 @@ proof fn saved_form_is_enough(a: TransferList, b: TransferList) {
 
 pub proof fn reads_back(list: TransferList) { claim TransferList.decode(list.encode()) == list }
 
-// A withdrawal that's taken back straight away leaves the very same list. Nothing calls this, since
-// it's only here for its claim.
+// A withdrawal that's taken back straight away leaves the very same list, except that one from an
+// earlier version now says that no withdrawal is recent. Nothing calls this, since it's only here
+// for its claim.
 pub fn withdrawal_is_undone(list: TransferList, who: Size) -> Bool {
   proved require who < list.standing.places.size and not list.withdrawn.has(who)
-  proved require is_settled(list.history, list.withdrawn)
 
   claim succeeds and result
 
@@ -542,7 +565,9 @@ pub fn withdrawal_is_undone(list: TransferList, who: Size) -> Bool {
   prove undone.withdrawn.filter(other => other != who) == list.withdrawn
   _ = undone.reinstate(who)
   prove undone.withdrawn == list.withdrawn
-  prove saved_form(undone) == saved_form(list)
-  proof saved_form_is_enough(undone, list)
-  undone == list
+  var expected = copy list
+  if has_later_offer(list.history) and list.recent is none { expected.recent = [] }
+  prove saved_form(undone) == saved_form(expected)
+  proof saved_form_is_enough(undone, expected)
+  undone == expected
 }

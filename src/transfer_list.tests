@@ -260,6 +260,23 @@ test "moves from two offers are restored as a circle, which takes its last move'
   expect numbered(list) == [[], [1, 3], [], [4], [5]]
 }
 
+test "a withdrawal is recent until there's an offer, or an older one is taken back" {
+  var list = offered_after(round_of("A B C D E F G", "A>B B>C D>F E>F G>F"), [0, 2])
+  for who in [1, 3, 4] { _ = list.withdraw(who) }
+  expect list.recent == [1, 3, 4] and TransferList.decode(list.encode()) == list
+  expect list.reinstate(4) == [] and list.recent == [1, 3]
+
+  if each(false, true) { expect list.reoffer() } else { _ = list.reinstate(0) }
+  expect list.recent == []
+}
+
+test "a list is refused if it has a recent withdrawal that wasn't made" {
+  saved = offered_after(round_of("A B C", "A>C B>C"), [0]).encode()
+  expect TransferList.decode(saved.replace(`"recent":[]`, `"recent":[1]`)) fails Damaged {
+    reason: "it has a withdrawal from a move that isn't there",
+  }
+}
+
 test "a list with cleared moves and any digit changed is refused or restored, and never crashes" {
   saved = offered_after(round_of("A B C D E", "A>B B>A C>E D>E"), [0, 2]).encode().into_bytes()
   for position, byte in saved {
@@ -279,6 +296,7 @@ test "a list with cleared moves and any digit changed is refused or restored, an
 fn without_cleared_moves(list: TransferList) -> TransferList {
   var saved = json.decode<Saved>(list.encode())
   if edit saved.history is some(history) { history.cleared = none }
+  saved.recent = none
   restore(saved)
 }
 
