@@ -1,5 +1,5 @@
-// The cancelled moves that were cleared out of a list's groups. Each is kept for as long as it
-// depends on a withdrawal, since that may be taken back.
+// The cancelled moves that were cleared out of a list's groups. Each is kept for as long as it's
+// waiting for a teacher who has withdrawn, since that may be taken back.
 import ./dependence { stays }
 import ./groups { Group }
 import ./staffing { Staffing }
@@ -9,7 +9,7 @@ pub data Move { who: Size, post: Size, offer: Int }
 pub data Cleared {
   position: Size,     // the group's number, less one
   group: Group,       // as it was, with any moves that stood
-  moves: List<Move>,  // those of the teachers at its top
+  moves: List<Move>,  // those that were cancelled, and are still kept
 }
 
 const issue_number = 1
@@ -31,10 +31,50 @@ pub fn Cleared.of(
   if moves.is_empty() { none } else { Cleared { position, group, moves } }
 }
 
-// Takes out and returns the moves that depend on none of these withdrawals.
-pub fn Cleared.release(edit self, withdrawn: Set<Size>) -> Cleared {
-  moves = @moves.split_off(min(cancelled_count(@group, withdrawn), @moves.size))
-  Cleared { position: @position, group: @group, moves }
+// Returns the moves that depended on one of these teachers, in the groups that they were in.
+fn depending_on(cancelled: [Cleared], teachers: Set<Size>) -> Set<Move> {
+  Set.of(cancelled.flat_map(cleared => {
+    behind = Set.of(cleared.group.teachers[..cancelled_count(cleared.group, teachers)])
+    cleared.moves.filter(move => behind.has(move.who))
+  }))
+}
+
+// A move is waiting for a teacher if it depended on them, or if it's to a post that a waiting move
+// would free.
+pub fn waiting_for(cancelled: [Cleared], teachers: Set<Size>, standing: Staffing) -> Set<Move> {
+  var arriving = cancelled
+    .flat_map(cleared => cleared.moves.filter(move => not standing.is_moved(move.who)))
+    .group_by(move => move.post)
+  var waiting = depending_on(cancelled, teachers)
+  var unseen = waiting.keys()
+  while unseen.pop() is some(move) {
+    if standing.is_moved(move.who) { continue }
+    followers = arriving.swap_remove(standing.places[move.who]) else continue
+    waiting.extend(followers)
+    unseen.extend(followers)
+  }
+
+  waiting
+}
+
+// Returns the moves that may come back when `who` is reinstated, best first: those that depended on
+// nobody who's still withdrawn, and then the others that were waiting for `who`. Among each, a
+// later group in `cancelled` comes first.
+pub fn moves_to_try(
+  cancelled: [Cleared],
+  who: Size,
+  still_withdrawn: Set<Size>,
+  standing: Staffing,
+) -> List<Move> {
+  claim every move in result { not still_withdrawn.has(move.who) }
+
+  dependent = depending_on(cancelled, still_withdrawn)
+  waiting = waiting_for(cancelled, Set.of([who]), standing)
+  moves = cancelled.reversed()
+    .flat_map(cleared => copy cleared.moves)
+    .filter(move => not still_withdrawn.has(move.who))
+  moves.filter(move => not dependent.has(move))
+    + moves.filter(move => dependent.has(move) and waiting.has(move))
 }
 
 // Chooses among these moves, preferring the first, until no more can be made without changing one

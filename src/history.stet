@@ -35,34 +35,20 @@ pub fn History.offer_numbers(self) -> Map<Size, Int> {
   numbers
 }
 
-// Takes out the cleared moves that depend on none of these withdrawals. Returns them in the order
-// that they were cleared.
-pub fn History.release(edit self, withdrawn: Set<Size>) -> List<Cleared> {
+// Forgets the other cleared moves.
+pub fn History.keep_cleared(edit self, is_kept: fn(Move) -> Bool) {
   claim @offers == old @offers
 
-  before = copy @cleared else return []
-  var kept = List<Cleared>(), released = List<Cleared>()
-  for cleared in before {
-    var rest = copy cleared
-    free = rest.release(withdrawn)
-    if not rest.moves.is_empty() { kept.push(rest) }
-    if not free.moves.is_empty() { released.push(free) }
-  }
-
-  @cleared = kept
-  released
+  edit kept = @cleared else return
+  for edit cleared in kept { cleared.moves.retain(is_kept) }
+  kept.retain(cleared => not cleared.moves.is_empty())
 }
 
-// Gives the moves that were restored from these cleared groups the numbers that they had. One of
-// `groups` that ends with such a move takes that move's number, unless it's in use.
-pub fn History.renumber(
-  edit self,
-  released: [Cleared],
-  restored: Map<Size, Move>,
-  groups: [Group],
-) {
+// Gives these cleared moves the numbers that they had. One of `groups` that ends with such a move
+// takes that move's number, unless it's in use.
+pub fn History.renumber(edit self, restored: Map<Size, Move>, groups: [Group]) {
   var positions = Map<Move, Size>()
-  for cleared in released {
+  for cleared in @cleared else [] {
     for move in cleared.moves { positions[move] = cleared.position }
   }
 

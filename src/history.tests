@@ -18,6 +18,7 @@ type Office {
   groups: List<List<Row>> = [],  // by number, and empty once they're gone
   withdrawn: List<Size> = [],
   drawer: List<List<Slip>> = [],  // a bundle for each time that a group was cleared
+  recent: List<Size> = [],        // who has withdrawn since the drawer was last opened
   offer_count: Int = 0,
   counts: Text = "",  // as they were printed
 }
@@ -36,7 +37,11 @@ fn Office.places(self) -> List<Size> {
 
 // A move is cancelled if its teacher withdrew, or if its post's holder is staying.
 fn Office.withdraw(edit self, who: Size) {
-  @withdrawn.push_unique(who)
+  if not @withdrawn.has(who) {
+    @withdrawn.push(who)
+    @recent.push(who)
+  }
+
   for _ in 0..@standing().size {
     places = @places()
     for edit rows in @groups {
@@ -52,33 +57,67 @@ fn Office.is_circle(self, rows: [Row]) -> Bool {
   rows[rows.size - 1].post == @own_post(rows[0].who)
 }
 
-fn Office.clear(edit self, index: Size) {
+// Returns a slip for each of a group's cancelled rows.
+fn Office.slips(self, index: Size) -> List<Slip> {
   rows = @groups[index]
   slips = List.filled_by(rows.size, at => Slip {
     index,
-    row: rows[at],
+    row: Row { ..rows[at], cause: none },
     needs: rows[if @is_circle(rows) { 0 } else { at }..].map(row => row.who),
   })
 
-  @drawer.push(slips.filter(slip => slip.row.cause is not none))
+  slips.first_items(rows.count(row => row.cause is not none))
+}
+
+fn Office.clear(edit self, index: Size) {
+  @drawer.push(@slips(index))
   @groups[index].retain(row => row.cause is none)
 }
 
+// Every cancelled move: those that have a row, and then the latest in the drawer.
+fn Office.cancelled(self) -> List<Slip> {
+  (@drawer + List.filled_by(@groups.size, index => @slips(index))).reversed().join([])
+}
+
+// The moves that needed one of these teachers, and those to posts that such moves would free.
+fn Office.waiting_for(self, teachers: [Size]) -> List<Slip> {
+  places = @places()
+  cancelled = @cancelled()
+  idle = cancelled.filter(slip => places[slip.row.who] == @own_post(slip.row.who))
+  var waiting = cancelled.filter(slip => slip.needs.any(who => teachers.has(who)))
+  while idle.first_where(
+    slip => not waiting.has(slip) and waiting.any(ahead => {
+      idle.has(ahead) and slip.row.post == @own_post(ahead.row.who)
+    })
+  ) is some(follower) {
+    waiting.push(follower)
+  }
+
+  waiting
+}
+
 fn Office.reinstate(edit self, who: Size) {
+  cancelled = @cancelled()
+  waiting = @waiting_for([who])
   for edit rows in @groups {
     for edit row in rows { row.cause = none }
   }
 
   @withdrawn.retain(other => other != who)
   for other in copy @withdrawn { @withdraw(other) }
-
-  var free = List<Slip>()
-  for at in reverse 0..@drawer.size {
-    free.extend(@drawer[at].filter(slip => not slip.needs.any(other => @withdrawn.has(other))))
-    @drawer[at].retain(slip => not free.has(slip))
+  if @recent.has(who) {
+    @recent.retain(other => other != who)
+    return
   }
 
-  @restore(@choose(free))
+  free = cancelled.filter(slip => not slip.needs.any(other => @withdrawn.has(other)))
+  others = cancelled.filter(slip => waiting.has(slip) and not @withdrawn.has(slip.row.who))
+  chosen = @choose(free + others)
+  @restore(chosen)
+
+  kept = @waiting_for(@withdrawn).filter(slip => not chosen.any(made => made.row == slip.row))
+  for edit slips in @drawer { slips.retain(slip => kept.has(slip)) }
+  @recent = []
 }
 
 // Follows the first slip to its post's holder, and so on by each holder's first slip. If that leads
@@ -108,7 +147,7 @@ fn Office.choose(self, take slips: List<Slip>) -> List<Slip> {
 
 // Writes these slips' rows back into the groups.
 fn Office.restore(edit self, slips: [Slip]) {
-  var rows = slips.map(slip => Row { ..slip.row, cause: none }).sorted_by(row => row.who)
+  var rows = slips.map(slip => slip.row).sorted_by(row => row.who)
   for index in 0..@groups.size {
     if @groups[index].any(was => rows.any(row => row.who == was.who or row.post == was.post)) {
       @clear(index)
@@ -150,6 +189,7 @@ fn Office.second_list(self) -> (List<Size>, Comparison) {
 fn Office.add_moves(edit self, after: [Size]) {
   before = @places()
   @offer_count += 1
+  @recent = []
   var new = List.filled_by(after.size, who => Row { who, post: after[who], offer: @offer_count })
   new.retain(row => row.post != before[row.who])
 

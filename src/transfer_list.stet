@@ -1,7 +1,7 @@
 // An issued list, and the file that keeps it. The file has all that the list needs, so it doesn't
 // change when the office's sheets do.
 import json { Json }
-import ./cleared { Cleared, choose_moves }
+import ./cleared { Cleared, Move, choose_moves, moves_to_try, waiting_for }
 import ./comparison { Comparison }
 import ./dependence { depends_on, is_part_of, stays, takes_post_of }
 import ./groups { Group }
@@ -223,6 +223,19 @@ fn TransferList.cleared_moves(self) -> List<Cleared> {
   found
 }
 
+// Returns the cancelled rows of each group that has any, as they'd be cleared out.
+fn TransferList.cancelled_rows(self) -> List<Cleared> {
+  offer_numbers = (@history else History {}).offer_numbers()
+  withdrawn = Set.of(@withdrawn)
+  var found = List<Cleared>()
+  for position, slot in @numbered_groups() {
+    group = slot else continue
+    found.push(Cleared.of(position, group, @offered, offer_numbers, withdrawn) else continue)
+  }
+
+  found
+}
+
 // Records every group's number, and keeps the cancelled moves of those that are to be cleared out.
 // Returns the teachers whose moves those are.
 fn TransferList.clear_groups(
@@ -232,20 +245,16 @@ fn TransferList.clear_groups(
 ) -> Set<Size> {
   claim history.offers == old history.offers
 
-  numbered = @numbered_groups()
-  offer_numbers = history.offer_numbers()
-  withdrawn = Set.of(@withdrawn)
-  history.group_ends = numbered.map(group => (try group).last_teacher())
-
+  history.group_ends = @numbered_groups().map(group => (try group).last_teacher())
   var kept = @cleared_moves(), teachers = Set<Size>()
-  for position, slot in numbered {
-    group = slot else continue
-    if not is_cleared(group) { continue }
+  for cleared in @cancelled_rows() {
+    if not is_cleared(cleared.group) { continue }
 
-    cleared = Cleared.of(position, group, @offered, offer_numbers, withdrawn) else continue
     teachers.extend(cleared.moves.map(move => move.who))
     kept.push(cleared)
-    if not @standing.is_moved(group.last_teacher()) { history.group_ends[position] = none }
+    if not @standing.is_moved(cleared.group.last_teacher()) {
+      history.group_ends[cleared.position] = none
+    }
   }
 
   history.cleared = kept
@@ -369,16 +378,12 @@ pub fn TransferList.reinstate(edit self, who: Size) -> List<Size> {
   }
 
   before = copy @standing.places
-  kept = @cleared_moves()
-  recent = copy @recent
-  @replay(@offered, @withdrawn.filter(other => other != who))
-  if kept.is_empty() or (recent else []).has(who) {
-    @recent = recent.map(teachers => teachers.filter(other => other != who))
-  } else if edit @history is some(history) {
-    history.cleared = kept
-    released = history.release(Set.of(@withdrawn))
-    if not released.is_empty() { @restore_cleared(released) }
-    @recent = []
+  if @cleared_moves().is_empty() or (@recent else []).has(who) {
+    recent = @recent.map(teachers => teachers.filter(other => other != who))
+    @replay(@offered, @withdrawn.filter(other => other != who))
+    @recent = recent
+  } else {
+    @reinstate_with_cleared(who)
   }
 
   List
@@ -386,40 +391,62 @@ pub fn TransferList.reinstate(edit self, who: Size) -> List<Size> {
     .filter(teacher => @standing.places[teacher] != before[teacher])
 }
 
-// Restores those of these cleared groups' moves that disturb no standing move.
-fn TransferList.restore_cleared(edit self, released: [Cleared]) {
+// Restores the rows that depend on no other withdrawal, and then any other moves that can be made.
+fn TransferList.reinstate_with_cleared(edit self, who: Size) {
+  proved require has_later_offer(@history)
+
+  claim is_reinstatement(old self, self, who)
+
+  before = copy @standing
+  kept = @cleared_moves()
+  cancelled = kept + @cancelled_rows()
+  @replay(@offered, @withdrawn.filter(other => other != who))
+
+  var history = @history else panic("only a later offer clears a move")
+  for cleared in kept {
+    if cleared.position >= history.group_ends.size
+        or cleared.group.teachers.is_empty()
+        or cleared.moves.any(move => move.who >= before.places.size) {
+      fail Damaged { reason: "it has a cancelled move that isn't there" }
+    }
+  }
+
+  history.cleared = kept
+  @history = history
+  withdrawn = Set.of(@withdrawn)
+  @restore_moves(moves_to_try(cancelled, who, withdrawn, before))
+
+  waiting = waiting_for(@cleared_moves() + @cancelled_rows(), withdrawn, @standing)
+  if edit @history is some(restored) { restored.keep_cleared(move => waiting.has(move)) }
+  @recent = []
+}
+
+// Restores those of these cancelled moves that disturb no standing move.
+fn TransferList.restore_moves(edit self, moves: [Move]) {
   proved require has_later_offer(@history)
 
   claim @comparison == old @comparison and @withdrawn == old @withdrawn
   claim keeps_moves(old @standing, @standing) and offer_count(@history) == offer_count(old @history)
 
-  var history = @history else panic("only a later offer clears a move")
-  count = @standing.places.size
-  for cleared in released {
-    if cleared.position >= history.group_ends.size
-        or cleared.group.teachers.is_empty()
-        or cleared.moves.any(move => move.who >= count) {
-      fail Damaged { reason: "it has a cancelled move that isn't there" }
-    }
-  }
-
-  restored = choose_moves(released.reversed().flat_map(cleared => copy cleared.moves), @standing)
+  restored = choose_moves(moves, @standing)
   if restored.is_empty() { return }
 
   // A cancelled row that has the teacher or the post of a restored move has to make way for it.
+  var history = @history else panic("only a later offer clears a move")
   posts = Set.of(restored.map((_, move) => move.post))
   making_way = @clear_groups(edit history, group => {
     group.teachers.any(who => restored.has(who) or posts.has(@offered.places[who]))
   })
 
-  places = List.filled_by(count, who => match restored.get(who) {
+  places = List.filled_by(@standing.places.size, who => match restored.get(who) {
     some(move) => move.post
     none => if making_way.has(who) { @standing.places[who] } else { @offered.places[who] }
   })
 
   offered = Staffing.checked(@offered.round, places)
     else fail Damaged { reason: "its moves break a rule" }
-  history.renumber(released, restored, groups.find_groups(offered.round.own_posts(), places))
+  history.renumber(restored, groups.find_groups(offered.round.own_posts(), places))
+  history.keep_cleared(move => restored.get(move.who) != move)
   @history = history
   @replay(offered, @withdrawn)
 }

@@ -277,6 +277,29 @@ test "a list is refused if it has a recent withdrawal that wasn't made" {
   }
 }
 
+test "a circle's moves come back as they can be made, whoever withdrew first" {
+  round = round_of("A B C D X", "A>B B>CX C>D D>A")
+  var list = offered_after(round, each([0, 2], [2, 0]))
+  expect list.reinstate(0) == [0, 3] and numbered(list) == [[], [3, 0, 1]]
+  expect list.reinstate(2) == [2] and numbered(list) == [[], [2, 3, 0, 1]]
+}
+
+test "a move is held back until a withdrawal from another offer's group frees its post" {
+  var list = offered_after(round_of("A B C D E X Y", "A>X B>AY C>EB D>CY E>D"), [4, 0])
+  expect list.withdraw(1) == [1, 2, 3] and list.reoffer()
+  expect list.reinstate(1) == [] and list.reinstate(0) == [0, 1, 2]
+  expect numbered(list) == [[2, 1, 0], [], [], [3]]
+}
+
+test "a move that another withdrawal cancelled isn't restored by withdrawing and coming back" {
+  // The offer gives B's post to D, who then leaves it empty.
+  var list = offered_after(round_of("A B C D E X Y", "D>EB A>B B>CY C>X E>D"), [3, 4])
+  expect list.withdraw(0) == [0] and list.standing.places == [3, 0, 6, 2, 4]
+  before = copy list
+  expect list.withdraw(1) == [] and list.reinstate(1) == [] and list == before
+  expect list.reinstate(3) == [1, 3]
+}
+
 test "a list with cleared moves and any digit changed is refused or restored, and never crashes" {
   saved = offered_after(round_of("A B C D E", "A>B B>A C>E D>E"), [0, 2]).encode().into_bytes()
   for position, byte in saved {
