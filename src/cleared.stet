@@ -32,7 +32,7 @@ pub fn Cleared.of(
 }
 
 // Returns the moves that depended on one of these teachers, in the groups that they were in.
-fn depending_on(cancelled: [Cleared], teachers: Set<Size>) -> Set<Move> {
+pub fn depending_on(cancelled: [Cleared], teachers: Set<Size>) -> Set<Move> {
   Set.of(cancelled.flat_map(cleared => {
     behind = Set.of(cleared.group.teachers[..cancelled_count(cleared.group, teachers)])
     cleared.moves.filter(move => behind.has(move.who))

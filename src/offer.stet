@@ -16,7 +16,7 @@ pub spec fn is_round_after(round: Round, standing: Staffing, withdrawn: [Size]) 
   }
 }
 
-fn round_after(standing: Staffing, withdrawn: [Size]) -> Round {
+pub fn round_after(standing: Staffing, withdrawn: [Size]) -> Round {
   claim is_round_after(result, standing, withdrawn)
 
   has_withdrawn = Set.of(withdrawn)

@@ -1,7 +1,7 @@
 // An issued list, and the file that keeps it. The file has all that the list needs, so it doesn't
 // change when the office's sheets do.
 import json { Json }
-import ./cleared { Cleared, Move, choose_moves, moves_to_try, waiting_for }
+import ./cleared { Cleared, Move, choose_moves, depending_on, moves_to_try, waiting_for }
 import ./comparison { Comparison }
 import ./dependence { depends_on, is_part_of, stays, takes_post_of }
 import ./groups { Group }
@@ -378,7 +378,7 @@ pub fn TransferList.reinstate(edit self, who: Size) -> List<Size> {
   }
 
   before = copy @standing.places
-  if @cleared_moves().is_empty() or (@recent else []).has(who) {
+  if @cleared_moves().is_empty() or @is_recent(who) {
     recent = @recent.map(teachers => teachers.filter(other => other != who))
     @replay(@offered, @withdrawn.filter(other => other != who))
     @recent = recent
@@ -389,6 +389,24 @@ pub fn TransferList.reinstate(edit self, who: Size) -> List<Size> {
   List
     .filled_by(before.size, teacher => Size(teacher))
     .filter(teacher => @standing.places[teacher] != before[teacher])
+}
+
+// An earlier version didn't record this. Its last withdrawal may have only just been made, unless a
+// cleared move depends on that one alone, or the list is still as the latest offer left it.
+fn TransferList.is_recent(self, who: Size) -> Bool {
+  if @recent is some(recent) { return recent.has(who) }
+  if @withdrawn.last() != who or @is_as_offered() { return false }
+
+  kept = @cleared_moves()
+  dependent = depending_on(kept, Set.of(@withdrawn.filter(other => other != who)))
+  kept.all(cleared => cleared.moves.all(move => dependent.has(move)))
+}
+
+// Nothing is cancelled, and as many teachers are asking to move as the latest offer turned down.
+fn TransferList.is_as_offered(self) -> Bool {
+  latest = (@history else History {}).offers.last() else return false
+  asking = offer.round_after(@standing, @withdrawn).request_count()
+  @cancelled_by.is_empty() and asking + latest.moved.size == latest.counts.requests
 }
 
 // Restores the rows that depend on no other withdrawal, and then any other moves that can be made.

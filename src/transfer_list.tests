@@ -351,3 +351,33 @@ test "a withdrawal that's taken back straight away doesn't show in an earlier ve
     if pick % 3 == 0 { _ = list.reoffer() }
   }
 }
+
+// Returns the list as a version that didn't record recent withdrawals would have saved it.
+fn without_recent(list: TransferList) -> TransferList {
+  restore(Saved { ..json.decode<Saved>(list.encode()), recent: none })
+}
+
+test "a withdrawal that an earlier version just recorded is taken back with no trace" {
+  // The offer gives B's post to D, who then leaves it empty.
+  var list = offered_after(round_of("A B C D E X Y", "D>EB A>B B>CY C>X E>D"), [3, 4])
+  _ = list.withdraw(0)
+  before = report.list_text(list)
+  _ = list.withdraw(1)
+  list = without_recent(list)
+  expect list.reinstate(1) == [] and report.list_text(list) == before
+}
+
+test "an earlier version's last withdrawal isn't recent if it came before the latest offer" {
+  round = round_of("A B C D X", "A>B B>CX C>D D>A")
+  var list = without_recent(offered_after(round, each([0, 2], [2, 0])))
+  expect list.reinstate(0) == [0, 3] and list.reinstate(2) == [2]
+}
+
+test "moves that an earlier version left out don't come back by withdrawing and coming back" {
+  // The circle's first withdrawal was taken back, and that restored nothing.
+  offered = offered_after(round_of("A B C D X", "A>B B>CX C>D D>A"), each([0], [0, 2]))
+  var list = restore(Saved { ..json.decode<Saved>(offered.encode()), withdrawn: [2], recent: none })
+  before = report.list_text(list)
+  expect list.withdraw(3) == [] and list.reinstate(3) == [] and report.list_text(list) == before
+  expect list.reinstate(2) == [0, 2, 3]
+}
