@@ -1072,5 +1072,83 @@ test "a post is free if a restored move from another offer leaves it" with scena
       In all: 4 granted.
 
       """)
+    expect_printed(show_list, """
+      5 requests
+      Method                    Granted  First choices
+      Direct swaps (old)              0              0
+      Circles and chains (new)        5              5
+      The new list stands.
+
+      Offer 2: 3 requests
+      Method                    Granted  First choices
+      Direct swaps (old)              0              0
+      Circles and chains (new)        3              1
+      The new list stands.
+      In all: 3 granted.
+
+      Offer 3: 2 requests
+      Method                    Granted  First choices
+      Direct swaps (old)              0              0
+      Circles and chains (new)        1              0
+      The new list stands.
+      In all: 1 granted.
+      After reinstatements: 4 granted.
+
+      Group 1: a chain of 3, ending at a vacant post
+        T3  Chitra  C (C1)  -> B (B1)  Maths  choice 2  offer 2
+        T2  Biju    B (B1)  -> A (A1)  Maths  choice 1
+        T1  Anu     A (A1)  -> X (X1)  Maths  choice 1
+
+      Group 4: a move to a vacant post
+        T4  Deepa  D (D1)  -> Y (Y1)  Maths  choice 2  offer 3
+
+      Not granted
+        T5  Elsy  stays at E (E1)  WITHDRAWN
+
+      """)
+  })
+}
+
+test "after reinstatements, the counts end with how many moves stand" with scenarios {
+  with_issued_list(() => {
+    for command in ["withdraw T02", "withdraw T04", "reoffer", "reinstate T02", "reinstate T04"] {
+      expect run_command("{command} --list list").exit_code == 0
+    }
+
+    expect_printed(show_list, """
+      9 requests
+      Method                    Granted  First choices
+      Direct swaps (old)              4              3
+      Circles and chains (new)        8              8
+      The new list stands.
+
+      Offer 2: 5 requests
+      Method                    Granted  First choices
+      Direct swaps (old)              2              1
+      Circles and chains (new)        2              1
+      The new list stands.
+      In all: 4 granted.
+      After reinstatements: 8 granted.
+
+      Group 1: a circle of 3
+        T01  Latha Nair     GHSS Kollam (KLM-1)    -> GHSS Thrissur (TSR-1)  Maths  choice 1
+        T02  Biju Thomas    GHSS Thrissur (TSR-1)  -> GHSS Kottayam (KTM-1)  Maths  choice 1
+        T03  Fathima Beevi  GHSS Kottayam (KTM-1)  -> GHSS Kollam (KLM-1)    Maths  choice 1
+
+      Group 2: a move to a vacant post
+        T04  Suresh Menon  GHSS Palakkad (PKD-1)  -> GHSS Kollam (KLM-2)  Physical Science  choice 1
+
+      Group 3: a swap
+        T07  Deepa Varma   GHSS Kottayam (KTM-2)  -> GHSS Kannur (KNR-2)    Malayalam  choice 1
+        T08  Manoj Pillai  GHSS Kannur (KNR-2)    -> GHSS Kottayam (KTM-2)  Malayalam  choice 1
+
+      Group 4: a swap
+        T05  Anitha Joseph  GHSS Thrissur (TSR-2)  -> GHSS Kannur (KNR-1)    Physical Science  choice 2  offer 2
+        T06  Rahim Kutty    GHSS Kannur (KNR-1)    -> GHSS Thrissur (TSR-2)  Physical Science  choice 1  offer 2
+
+      Not granted
+        T09  Shiny George  stays at GHS Kalpetta (WYD-1)
+
+      """)
   })
 }
