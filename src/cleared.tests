@@ -2,6 +2,7 @@
 // and knows nothing of groups or of how moves are chosen.
 import random { Rng }
 import ./comparison { Comparison }
+import ./report
 import ./samples { random_round }
 import ./search
 import ./transfer_list { TransferList }
@@ -96,5 +97,25 @@ test "whoever withdraws and is reinstated straight away, the list is as it was" 
       _ = undone.reinstate(who)
       expect undone == watched.list
     }
+  })
+}
+
+// Returns the last total that's printed, or else the count of the method that won at the issue.
+fn last_count(lines: [Str]) -> Int? {
+  if lines.last_where(line => line.contains(" granted")) is some(total) {
+    return (try total.cut(':').1).words().first()?.to_int()
+  }
+
+  winner = if lines.has("The new list stands.") { "(new)" } else { "(old)" }
+  row = try lines.first_where(line => line.contains(winner))
+  (try row.cut(')').1).words().first()?.to_int()
+}
+
+test "the last count that's shown is the number of moves below it" {
+  set_time_limit(120s)
+  for_each_drawn_list(watched => {
+    shown = report.list_text(watched.list)
+    counts = shown.cut_text("\nGroup ").0.cut_text("\nNot granted").0
+    expect last_count(counts.lines()) == shown.count(" -> ")
   })
 }
