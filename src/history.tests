@@ -20,6 +20,7 @@ type Office {
   drawer: List<List<Slip>> = [],  // a bundle for each time that a group was cleared
   recent: List<Size> = [],        // who has withdrawn since the drawer was last opened
   offer_count: Int = 0,
+  total: Int = 0,     // how many moves stood just after the latest offer
   counts: Text = "",  // as they were printed
 }
 
@@ -199,6 +200,7 @@ fn Office.add_moves(edit self, after: [Size]) {
   }
 
   while not new.is_empty() { @groups.push(@next_group(edit new)) }
+  @total = @standing().size
 }
 
 // Takes out the first row, and those that have to move with it.
@@ -265,6 +267,8 @@ fn Office.shown(self) -> Text {
   cancelled = @rows().size - granted
   if cancelled > 0 {
     text.add("After withdrawals: {granted} granted, {cancelled} cancelled.\n")
+  } else if granted != @total {
+    text.add("After reinstatements: {granted} granted.\n")
   }
 
   for who, teacher in @round.teachers {

@@ -32,7 +32,13 @@ pub fn list_text(list: TransferList) -> Text {
   history = list.history else History {}
   var text = counts_text(list.comparison.counts())
   for index, offer in history.offers { text.add("\n{offer_counts_text(index, offer)}") }
-  if not list.cancelled_by.is_empty() { text.add("After withdrawals: {tally(list)}.\n") }
+  granted = list.standing.granted()
+  if not list.cancelled_by.is_empty() {
+    text.add("After withdrawals: {tally(list)}.\n")
+  } else if history.offers.last() is some(latest) and latest.total != granted {
+    text.add("After reinstatements: {granted} granted.\n")
+  }
+
   text.add(groups_text(list, _ => true))
 
   offered = list.offered
