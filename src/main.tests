@@ -356,6 +356,46 @@ test "a school's vacancy goes to the senior, though its name was typed in two wa
   })
 }
 
+test "a school is the same in straight and in curly quotation marks" with scenarios {
+  posts = "A1,A,Maths,\nB1,GHSS 'West',English,yes\nB2,GHSS ‘West’,Maths,yes"
+  with_sheets(posts, "T1,Anu,A1,Maths,2001-06-01,GHSS 'West'", () => {
+    expect_printed(issue_list, """
+      1 request
+      Method                    Granted  First choices
+      Direct swaps (old)              0              0
+      Circles and chains (new)        1              1
+      The new list stands.
+
+      Group 1: a move to a vacant post
+        T1  Anu  A (A1)  -> GHSS 'West' (B2)  Maths  choice 1
+
+      """)
+  })
+}
+
+// An earlier version issued this, when those were two schools.
+const list_with_both_apostrophes: [u8] = embed "../test/data/list_with_both_apostrophes.json"
+
+test "a list that was saved with both spellings of a school reads as it did" with scenarios {
+  with_sample(() => {
+    write_file("list", list_with_both_apostrophes)
+    expect_printed(show_list, """
+      2 requests
+      Method                    Granted  First choices
+      Direct swaps (old)              0              0
+      Circles and chains (new)        1              1
+      The new list stands.
+
+      Group 1: a move to a vacant post
+        T2  Biju  C (C1)  -> GHSS ‘West’ (B2)  Maths  choice 1
+
+      Not granted
+        T1  Anu  stays at A (A1)
+
+      """)
+  })
+}
+
 test "a teacher can withdraw though their id was pasted with an invisible mark" with scenarios {
   with_network("A1,A,Maths,\nB1,B,Maths,yes", "T1\u{200b},Latha,A1,Maths,2001-06-01,B", () => {
     expect run_command(withdrawal("T1")).stdout.starts_with("This cancels 1 move.")
