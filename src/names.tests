@@ -9,6 +9,10 @@ test "names that a reader can tell apart stay apart" {
   expect key(one) != key(other)
 }
 
+test "either curly mark matches a straight one, anywhere in a name" (before: Text, after: Text) {
+  expect key("{before}{each("\u{2018}", "\u{2019}")}{after}") == key("{before}'{after}")
+}
+
 test "a plain name keeps its case" {
   expect plain(" Social\u{200b} \u{a0}SCIENCE\u{feff} ") == "Social SCIENCE"
 }

@@ -88,6 +88,7 @@ fn Clerk.new(typing: Typing) -> Clerk {
 const lookalikes: List<(Text, Text)> = [
   (" ", "  "),
   (" ", "\u{a0}"),
+  ("'", "\u{2018}"),
   ("'", "\u{2019}"),
   ("\u{d28}\u{d4d}\u{d31}", "\u{d7b}\u{d4d}\u{d31}"),
   ("\u{d7b}", "\u{d28}\u{d4d}\u{200d}"),
