@@ -16,7 +16,8 @@ const variants: List<(Text, Text)> = [
   // "nta", as in സെന്റ് (Saint), may begin with a chillu.
   ("\u{d7b}\u{d4d}\u{d31}", "ന്റ"),
   ("\u{d7b}\u{d31}", "ന്റ"),
-  // A spreadsheet may curl an apostrophe.
+  // A spreadsheet may curl an apostrophe either way.
+  ("\u{2018}", "'"),
   ("\u{2019}", "'"),
 ]
 
