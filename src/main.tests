@@ -1192,3 +1192,17 @@ test "after reinstatements, the counts end with how many moves stand" with scena
       """)
   })
 }
+
+test "a reinstatement prints no control character from a name" with scenarios {
+  teachers = "T1,\"Latha\n\u{1b}[2JNair\",A1,Maths,2001-06-01,X"
+  with_network("A1,A,Maths,\nX1,X,Maths,yes", teachers, () => {
+    _ = run_command(withdrawal("T1"))
+    expect_printed(reinstatement("T1"), """
+      The withdrawal of T1 (Latha\u{fffd}\u{fffd}[2JNair) is taken back.
+      This restores 1 move.
+        T1  Latha\u{fffd}\u{fffd}[2JNair  A (A1)  -> X (X1)  Maths  choice 1
+      In all: 1 granted.
+
+      """)
+  })
+}
