@@ -1,5 +1,7 @@
 import ./comparison { Comparison }
-import ./samples { random_round }
+import ./roster { Post }
+import ./round { Member, Round }
+import ./samples { random_round, round_of }
 import ./search
 
 const no_withdrawals = 1_000  // a gap that is larger than any round here
@@ -54,4 +56,46 @@ test "the counts agree with the lines below them" (seed: u64, post_count: u8) {
   standing = later.count(line => line.contains(" -> "))
   tally = "After withdrawals: {standing} granted, {granted - standing} cancelled."
   expect later.has(tally) == (standing < granted)
+}
+
+// Returns all that each command prints, in a round whose every id and name has this in it.
+fn printed_with(typed: Str) -> Text {
+  plain = round_of("A B C D", "A>C B>C D>B")
+  marked = Round {
+    posts: plain.posts.map(post => Post {
+      id: "{post.id}{typed}.",
+      school: "{post.school}{typed}.",
+      subject: "{post.subject}{typed}.",
+    }),
+    teachers: plain.teachers.map(teacher => Member {
+      id: "{teacher.id}{typed}.",
+      name: "{teacher.name}{typed}.",
+      own_post: teacher.own_post,
+      may_teach: teacher.may_teach.map(subject => "{subject}{typed}."),
+      wishes: teacher.wishes.map(school => "{school}{typed}."),
+    }),
+  }
+
+  comparison = Comparison.checked(marked, marked.own_posts(), search.follow_wishes(marked))
+  var list = TransferList.issue(comparison), printed = ""
+  for who in [0, 2] {
+    cancelled = list.withdraw(who)
+    printed.add(withdrawal_text(list, who, cancelled) + list_text(list))
+  }
+
+  expect list.reoffer()
+  printed.add(latest_offer_text(list))
+  _ = list.withdraw(1)
+  for who in [0, 1, 2] {
+    restored = list.reinstate(who)
+    printed.add(reinstatement_text(list, who, restored) + list_text(list))
+  }
+
+  printed
+}
+
+test "no id or name adds a line, or sends a control character to the terminal" (typed: Text) {
+  lines = printed_with(typed + each("", "\n", "\u{1b}[2J", "\u{9b}", "\u{202e}")).split('\n').list()
+  expect lines.size == printed_with("").split('\n').count()
+  for line in lines { expect not line.char_list().any(c => c.is_unsafe_to_print()) }
 }
