@@ -108,9 +108,12 @@ pub fn withdrawal_text(list: TransferList, who: Size, cancelled: [Size]) -> Text
 
 pub fn reinstatement_text(list: TransferList, who: Size, restored: [Size]) -> Text {
   teacher = list.standing.round.teachers[who]
-  taken_back = "The withdrawal of {teacher.id} ({teacher.name}) is taken back.\n"
+  taken_back = safe_line("The withdrawal of {teacher.id} ({teacher.name}) is taken back.")
   "{taken_back}{restored_text(list, Set.of(restored))}In all: {list.standing.granted()} granted.\n"
 }
+
+// A table of one cell, so that a name's control characters are replaced just as they are in a row.
+fn safe_line(text: Str) -> Text { unicode.format_table([[text]], []) }
 
 fn restored_text(list: TransferList, restored: Set<Size>) -> Text {
   if restored.is_empty() { return "No move is restored.\n" }
