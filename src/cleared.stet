@@ -88,11 +88,18 @@ pub fn choose_moves(moves: [Move], standing: Staffing) -> Map<Size, Move> {
   for who, place in standing.places { holders[place] = who }
 
   for first in idle {
+    invariant every who, _ in chosen { stays(standing, who) }
+    invariant every _, rest in untried { rest.all(move => stays(standing, move.who)) }
+
     if chosen.has(first.who) { continue }
 
     // Each move in the line is to the post of the next one's teacher.
     var line: List<Move> = [first], positions = Map.of_pairs([(first.who, Size(0))])
     while line.size > 0 {
+      invariant every who, _ in chosen { stays(standing, who) }
+      invariant every _, rest in untried { rest.all(move => stays(standing, move.who)) }
+      invariant every move in line { stays(standing, move.who) }
+
       holder = holders.get(line[line.size - 1].post)
       if holder is some(who) and not positions.has(who) {
         if not chosen.has(who) and untried.get_or_insert(who, []).pop() is some(next) {
@@ -109,6 +116,8 @@ pub fn choose_moves(moves: [Move], standing: Staffing) -> Map<Size, Move> {
       ready = line.split_off(if holder is some(who) { positions[who] } else { 0 })
       _ = holders.swap_remove(standing.places[ready[0].who])
       for move in ready {
+        invariant every who, _ in chosen { stays(standing, who) }
+
         _ = positions.swap_remove(move.who)
         holders[move.post] = move.who
         chosen[move.who] = move

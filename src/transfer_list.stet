@@ -608,6 +608,9 @@ pub fn withdrawal_is_undone(list: TransferList, who: Size) -> Bool {
   var undone = copy list
   _ = undone.withdraw(who)
   prove undone.withdrawn.filter(other => other != who) == list.withdrawn
+  spec recent = list.recent else []
+  prove not recent.has(who)
+  prove (recent + [who]).filter(other => other != who) == recent
   _ = undone.reinstate(who)
   prove undone.withdrawn == list.withdrawn
   var expected = copy list
