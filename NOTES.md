@@ -1,7 +1,8 @@
 # Notes
 
 ## Open questions about the spec
-- The ticket has `reinstate` restore a withdrawal's moves "at any time", but a later offer may have given away their posts or moved their teachers. Restoring those would break rule 2 or undo a promised move. So the moves that stand are kept, and only the rest are restored. Should a mistaken withdrawal ever outrank a later offer?
+- Rule 13 is applied when a withdrawal is taken back. If a move can't be made then, and its post is later freed by somebody's withdrawal, only a further offer can give it out: rules 3 and 12 stop `withdraw` and `reinstate` from doing so. Is that enough?
+- A move that one withdrawal cancelled comes back when another teacher is reinstated, if it was waiting for that teacher too and no longer needs the first one to move. That's so whichever of them withdrew first, unless rule 12 forbids it. Should the first withdrawal have to be taken back as well?
 
 ## Rules that must always hold
 1. I'm never moved to a school that I didn't request. If I'm not moved, I keep my own post.
@@ -16,6 +17,9 @@
 10. An offer never changes or cancels a move that stands, even if a school that its teacher prefers now goes to a junior.
 11. Once I've withdrawn, nothing moves me until I'm reinstated, even if I had no move when I withdrew.
 12. If I withdraw and am reinstated straight away, the list shows just as it did before I withdrew.
+13. Once a withdrawal is taken back, no move that it cancelled is left out if that move's post is empty, and its teacher has no other move and hasn't withdrawn.
+14. A reinstatement never changes or cancels a move that stands. So a mistaken withdrawal never outranks a later offer, or a move that an earlier reinstatement restored.
+15. The last count of granted requests that `show` prints for the list as a whole is the number of moves that stand.
 
 ## Other rules
 - A request is one teacher with at least one wish. It's granted if they move to any school that they listed.
@@ -24,7 +28,7 @@
 - A teacher is eligible for a post in one of their subjects. Physics or Chemistry also covers Physical Science, Botany or Zoology covers Natural Science, and History, Geography, Economics or Political Science covers Social Science.
 - The earlier joining date is senior. A tie goes to the id that sorts first as text, in the case that it's typed in, so T10 is before T2, and both are before t1.
 - The old module takes teachers by seniority, and swaps each with the most senior willing colleague at their best school that has one.
-- Ids, schools, subjects, column names and the `vacant` column's yes and no match whatever their case, the spaces around them, how many spaces are between their words, and any invisible marks. So do straight and curly apostrophes, and the old and new encodings of Malayalam's chillus and of ന്റ.
+- Ids, schools, subjects, column names and the `vacant` column's yes and no match whatever their case, the spaces around them, how many spaces are between their words, and any invisible marks. So do straight apostrophes and both curly ones, and the old and new encodings of Malayalam's chillus and of ന്റ. If a list was saved with two such spellings, they stay two schools or subjects in it, even in later offers, and an id that's typed exactly as it's printed names that teacher.
 - A school or a subject is printed as it's first typed in the sheet of posts. A subject or a teacher's id loses any extra spaces and invisible marks.
 - There's no official list of schools or subjects, so any name in the sheet of posts is one. A post at "GHSS Kolam" is at a school of its own, and a teacher's misspelled second subject counts for nothing.
 - A sheet is refused for a repeated id or column name (even of a column that isn't used), a post with two holders, an unknown post, a teacher who isn't qualified for the post that they hold, or a wish that's repeated, unknown or for the teacher's own school. A wish for a school with no suitable post just isn't granted.
@@ -42,12 +46,16 @@
 - An offer that grants nothing doesn't count as one, and leaves the file as it was, with its cancelled rows.
 - A withdrawal by a teacher who has no move, or no longer has one, is recorded too, even in a list that an earlier version issued. A second one by the same teacher succeeds and changes nothing.
 - A teacher who's reinstated counts as not having withdrawn, and may withdraw again. `reinstate` runs no method, isn't an offer, and leaves each offer's counts and total as first printed.
-- A cancelled move is restored, with the post, group and offer number that it had, when the last withdrawal that it depends on is taken back. Until then it stays cancelled, and is put down to the first of those that are left.
-- A reinstatement never changes or cancels a move that stands. So a move that an offer has cleared out is restored only if its teacher has no standing move, and its post is empty or is left by another restored move. Otherwise it's gone for good, though its teacher may take part in later offers. If a teacher has two moves to restore, one that still has a row in a group comes first, and then the one that was cleared out last.
-- A restored move to a post that somebody leaves is in that teacher's group, even if a later offer has put them in another one.
+- A cancelled move is restored with the post and offer number that it had. Another withdrawal holds it back only while it's that teacher's own move, or can't be made unless they move. A cancelled row is put down to the first withdrawal that it still depends on.
+- `reinstate` tries the cancelled moves that were waiting for that teacher, and any whose own group has no withdrawal left that they depended on. A move is waiting for a teacher if it depended on them in its group, or if its post would be freed by a move that's waiting for them, from any offer.
+- A move is restored only if its teacher has no standing move, and its post is empty or is left by another restored move, from any offer. Otherwise it's kept while it's waiting for a teacher who has withdrawn, and then it's gone for good, though its teacher may take part in later offers.
+- If two moves to restore have the same teacher or post, one that depended on no remaining withdrawal comes first. Then comes one that still has a row in a group, and then the one that was cleared out last. The moves that free a post for it share its turn.
+- Taking back a recent withdrawal restores only rows, as if it had never been made. A withdrawal is recent until there's an offer, or one that isn't recent is taken back.
+- An earlier version's list doesn't say which withdrawals are recent. Only its last one counts as recent, and not if a cleared move depends on that one alone, or if nothing is cancelled and the latest offer's counts show no change since.
+- A restored move to a post that somebody leaves is in that teacher's group, and takes its number. A group that comes back has the number that its last row had, or a new one if that's in use, as it can be once a circle is made of moves from two offers.
 - If a restored move needs the teacher or the post of a cancelled row, that group's cancelled rows are cleared out, as an offer would clear them.
 - A version without `reinstate` kept no record of a later offer's move once another offer had cleared it out, so that move can't be restored. The issue's moves can be.
-- "After withdrawals" counts every standing move as granted, and as cancelled only those since the latest offer. It's left out if there are none of those.
+- "After withdrawals" counts every standing move as granted, and as cancelled only those since the latest offer. It's left out if there are none of those. "After reinstatements" then takes its place, if the number of standing moves differs from the latest offer's total.
 - `show` gives each offer's counts and total as first printed. "Not granted" has everyone with a wish and no row in a group. The row of a teacher who withdrew ends with WITHDRAWN, unless it names them as the cause. A teacher with no wish has no row, even if they withdrew.
 - `reoffer` refuses a list that a version without `reoffer` issued, even after further withdrawals, since it may lack withdrawals or have vacancies that nobody declared.
 - `issue` never replaces a file, since that could erase withdrawals.

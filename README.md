@@ -38,9 +38,12 @@ that teacher's move and those above it. Record a withdrawal even if the teacher 
 they won't be offered one.
 
 `reinstate` takes back a withdrawal that was entered by mistake, and prints the moves that it restores.
-Each has the post, group and offer number that it had. A move isn't restored while it depends on another
-withdrawal. It's best done before the next `reoffer`, because no standing move is ever undone: a move
-is lost if a later offer has given its post to somebody else, or its teacher another move.
+Each has the post and offer number that it had, and its group's number unless it joins another group.
+Another withdrawal holds a move back only while it's that teacher's own, or can't be made unless they
+move. It's best done before the next `reoffer`, because no standing move is ever undone: a move is lost
+if a later offer has given its post to somebody else, or its teacher another move. `show` keeps each
+offer's total as it was first printed, and adds a line such as `After reinstatements: 8 granted.` if the
+latest is out of date.
 
 `reoffer` runs both methods again, for the teachers who have a wish, have no move and haven't withdrawn.
 It offers their own posts and every post that's empty once the standing moves are made, and changes no
@@ -49,8 +52,8 @@ same file, clears the cancelled rows out of the groups, and prints the groups th
 offer's rows end with `offer 2`, `offer 3` and so on.
 
 `reoffer` refuses a list from a version that didn't have it, though `show`, `withdraw` and `reinstate`
-still open one. Those versions can't open a list that this one issued. A version without `reinstate`
-can't open a list with a later offer once this one has added an offer or taken back a withdrawal.
+still open one. Those versions can't open a list that this one issued. No earlier version can open a
+list with a later offer once this one has added an offer or changed its withdrawals.
 
 The two sheets are UTF-8 CSV files, and may have other columns too.
 
@@ -99,9 +102,10 @@ part. "Qualified" means what the Python module said when the list was issued.
   depends on. Every withdrawal is recorded, and that teacher is in their own post until they're
   reinstated. A withdrawal leaves the list only when `reinstate` names that teacher.
 - **Reinstating.** It removes just that withdrawal, changes no standing move and adds no offer.
-- **Restoring moves.** Withdrawing and being reinstated straight away leaves the very same list. At any
-  time, `reinstate` restores just the cancelled rows that depend on no other withdrawal. That second
-  rule isn't proved if it also has to deal with moves that an offer had cleared out.
+- **Restoring moves.** Withdrawing and being reinstated straight away leaves the same moves, groups,
+  offers and withdrawals. If a list keeps no moves that an offer cleared out, or records the withdrawal
+  as recent (NOTES.md), `reinstate` restores just the cancelled rows that depend on no other withdrawal.
+  Which moves it restores otherwise is only tested.
 - **Offers.** Both methods are given the wishes of just those who take part. What's added is the old
   method's moves if it grants more, and otherwise the new method's. If they pass the check, no standing
   move changes, and nobody who withdrew moves. An offer that grants nothing or fails leaves the list as
@@ -126,8 +130,7 @@ part. "Qualified" means what the Python module said when the list was issued.
 - They don't cover what an earlier version did. One without `reoffer` recorded no withdrawal by a
   teacher who had no move left, and may have given away an occupied post. `reinstate` can bring back
   that teacher's move, or the move into that post, so on such a list check the rows that it prints.
-- The rules on restoring moves aren't proved for a list on which a version without `reinstate` ran
-  `reoffer`, even if this version has made an offer since.
+- The rule on being reinstated straight away is proved only if this version recorded the withdrawal.
 - They end before the text that's printed, and at the standard library's calls that save a file.
 - They don't say that a fair roster is accepted, or that a command ends without a crash.
 - A saved list is checked against the roster that's in its file. An edit by hand that keeps the rules,
@@ -140,9 +143,9 @@ part. "Qualified" means what the Python module said when the list was issued.
   school or a subject is typed.
 - That the search respects seniority and finds each teacher's best school. It's compared with trying
   every arrangement on 2,000 small networks, and with a second model on 360 of up to 138 posts. Its
-  time is limited on twelve shapes of network, each with 40,000 posts in one subject, by
-  slow/crowded.py. That isn't among the usual tests, so run it in an empty folder, with `PROGRAM` set to
-  the built program.
+  time is limited on twelve shapes of network, each with 16,000 posts in one subject. slow/crowded.py
+  does the same with 40,000. That isn't among the usual tests, so run it in an empty folder, with
+  `PROGRAM` set to the built program.
 - That groups are as short as NOTES.md says and in its order, and that the printed lines and counts are
   right.
 - That an offer gives the schools and counts that a second list would, from sheets cut down by hand to
@@ -150,7 +153,9 @@ part. "Qualified" means what the Python module said when the list was issued.
   model on 300 runs of offers and withdrawals.
 - Which moves are restored after an offer has cleared them out, the group and offer numbers of any
   restored move, and what `reinstate` prints. They're compared with the model on 300 more runs.
-  REVIEWS.md has a case in which a move is wrongly left out.
+- That a reinstatement leaves out no move whose post is empty, and that the last count in `show` is the
+  number of moves that stand. Both are watched at each step of 400 runs, with no model.
+- That no id or name puts a control character in a printed list or notice.
 - That a list from an earlier version reads as it did, and that the clock changes no list.
 - That a save survives crashes, disk faults and commands that run at once.
 
