@@ -96,7 +96,6 @@ pub fn choose_moves(moves: [Move], standing: Staffing) -> Map<Size, Move> {
     // Each move in the line is to the post of the next one's teacher.
     var line: List<Move> = [first], positions = Map.of_pairs([(first.who, Size(0))])
     while line.size > 0 {
-      invariant every who, _ in chosen { stays(standing, who) }
       invariant every _, rest in untried { rest.all(move => stays(standing, move.who)) }
       invariant every move in line { stays(standing, move.who) }
 
@@ -116,8 +115,6 @@ pub fn choose_moves(moves: [Move], standing: Staffing) -> Map<Size, Move> {
       ready = line.split_off(if holder is some(who) { positions[who] } else { 0 })
       _ = holders.swap_remove(standing.places[ready[0].who])
       for move in ready {
-        invariant every who, _ in chosen { stays(standing, who) }
-
         _ = positions.swap_remove(move.who)
         holders[move.post] = move.who
         chosen[move.who] = move

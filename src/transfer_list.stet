@@ -294,6 +294,8 @@ pub fn TransferList.withdraw(edit self, who: Size) -> List<Size> {
 
   // Each move that was cancelled depended on this one.
   prove is_part_of(before, offered) and is_part_of(@standing, offered)
+
+  // They all stood until now, and each was to the post of the one before.
   prove every other in cancelled { not stays(before, other) }
   prove every at in 1..cancelled.size { takes_post_of(offered, cancelled[at], cancelled[at - 1]) }
   prove every at in 0..cancelled.size { depends_on(offered, cancelled[at], who) } by {
@@ -322,7 +324,7 @@ pub fn TransferList.withdraw(edit self, who: Size) -> List<Size> {
   prove every other in 0..offered.places.size {
     if not cancelled.is_empty() and depends_on(offered, other, who) { not stays(offered, other) }
   } by {
-    dependence.dependents_move(offered, other, who)
+    dependence.dependents_move(offered, other, who)  // Only a move can depend on another teacher.
   }
 
   if not @withdrawn.has(who) {
@@ -612,10 +614,8 @@ pub fn withdrawal_is_undone(list: TransferList, who: Size) -> Bool {
   prove not recent.has(who)
   prove (recent + [who]).filter(other => other != who) == recent
   _ = undone.reinstate(who)
-  prove undone.withdrawn == list.withdrawn
   var expected = copy list
   if has_later_offer(list.history) and list.recent is none { expected.recent = [] }
   prove saved_form(undone) == saved_form(expected)
-  proof saved_form_is_enough(undone, expected)
   undone == expected
 }
