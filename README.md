@@ -131,6 +131,8 @@ part. "Qualified" means what the Python module said when the list was issued.
   teacher who had no move left, and may have given away an occupied post. `reinstate` can bring back
   that teacher's move, or the move into that post, so on such a list check the rows that it prints.
 - The rule on being reinstated straight away is proved only if this version recorded the withdrawal.
+  A list whose latest offer was made by a version without `reinstate` counts as keeping the issue's
+  cancelled moves.
 - They end before the text that's printed, and at the standard library's calls that save a file.
 - They don't say that a fair roster is accepted, or that a command ends without a crash.
 - A saved list is checked against the roster that's in its file. An edit by hand that keeps the rules,
@@ -153,8 +155,9 @@ part. "Qualified" means what the Python module said when the list was issued.
   model on 300 runs of offers and withdrawals.
 - Which moves are restored after an offer has cleared them out, the group and offer numbers of any
   restored move, and what `reinstate` prints. They're compared with the model on 300 more runs.
-- That a reinstatement leaves out no move whose post is empty, and that the last count in `show` is the
-  number of moves that stand. Both are watched at each step of 400 runs, with no model.
+- That no move which a withdrawal cancelled is left out, once that's taken back, if its post is empty and
+  its teacher is free to take it. That the last count in `show` is the number of moves that stand. Both
+  are watched at each step of 400 runs, with no model.
 - That no id or name puts a control character in a printed list or notice.
 - That a list from an earlier version reads as it did, and that the clock changes no list.
 - That a save survives crashes, disk faults and commands that run at once.
