@@ -1,9 +1,5 @@
 # Notes
 
-## Open questions about the spec
-- Rule 13 is applied when a withdrawal is taken back. If a move can't be made then, and its post is later freed by somebody's withdrawal, only a further offer can give it out: rules 3 and 12 stop `withdraw` and `reinstate` from doing so. Is that enough?
-- A move that one withdrawal cancelled comes back when another teacher is reinstated, if it was waiting for that teacher too and no longer needs the first one to move. That's so whichever of them withdrew first, unless rule 12 forbids it. Should the first withdrawal have to be taken back as well?
-
 ## Rules that must always hold
 1. I'm never moved to a school that I didn't request. If I'm not moved, I keep my own post.
 2. No post holds two teachers, and whoever holds it is qualified for its subject.
@@ -46,9 +42,9 @@
 - An offer that grants nothing doesn't count as one, and leaves the file as it was, with its cancelled rows.
 - A withdrawal by a teacher who has no move, or no longer has one, is recorded too, even in a list that an earlier version issued. A second one by the same teacher succeeds and changes nothing.
 - A teacher who's reinstated counts as not having withdrawn, and may withdraw again. `reinstate` runs no method, isn't an offer, and leaves each offer's counts and total as first printed.
-- A cancelled move is restored with the post and offer number that it had. Another withdrawal holds it back only while it's that teacher's own move, or can't be made unless they move. A cancelled row is put down to the first withdrawal that it still depends on.
+- A cancelled move is restored with the post and offer number that it had. Another withdrawal holds it back only while it's that teacher's own move, or can't be made unless they move, whichever teacher withdrew first. A cancelled row is put down to the first withdrawal that it still depends on.
 - `reinstate` tries the cancelled moves that were waiting for that teacher, and any whose own group has no withdrawal left that they depended on. A move is waiting for a teacher if it depended on them in its group, or if its post would be freed by a move that's waiting for them, from any offer.
-- A move is restored only if its teacher has no standing move, and its post is empty or is left by another restored move, from any offer. Otherwise it's kept while it's waiting for a teacher who has withdrawn, and then it's gone for good, though its teacher may take part in later offers.
+- A move is restored only if its teacher has no standing move, and its post is empty or is left by another restored move, from any offer. Otherwise it's kept while it's waiting for a teacher who has withdrawn, and then it's lost. If somebody's withdrawal frees a lost move's post later, only a further offer can give it out.
 - If two moves to restore have the same teacher or post, one that depended on no remaining withdrawal comes first. Then comes one that still has a row in a group, and then the one that was cleared out last. The moves that free a post for it share its turn.
 - Taking back a recent withdrawal restores only rows, as if it had never been made. A withdrawal is recent until there's an offer, or one that isn't recent is taken back.
 - An earlier version's list doesn't say which withdrawals are recent. Only its last one counts as recent, and not if a cleared move depends on that one alone, or if nothing is cancelled and the latest offer's counts show no change since.
