@@ -8,22 +8,54 @@ import unicode
 import ./networks { Network, PostCount, Typing, random_network }
 import ./old_module { OldModule, Swap }
 
-const sample_posts: [u8] = embed "../sample/posts.csv"
-const sample_teachers: [u8] = embed "../sample/teachers.csv"
 const posts_header = "post,school,subject,vacant\n"
-const header = "teacher,name,post,subjects,joined,wishes\n"
+const teachers_header = "teacher,name,post,subjects,joined,wishes\n"
 
-fn with_sample(scene: fn()) {
-  files = [("posts", sample_posts), ("teachers", sample_teachers)]
+data Sheets { posts: Text, teachers: Text }
+
+// Puts the usual headers above these rows.
+fn sheets_of(posts: Str, teachers: Str) -> Sheets {
+  Sheets { posts: "{posts_header}{posts}", teachers: "{teachers_header}{teachers}" }
+}
+
+const sample_posts: Str = embed "../sample/posts.csv"
+const sample_teachers: Str = embed "../sample/teachers.csv"
+const sample = Sheets { posts: sample_posts, teachers: sample_teachers }
+
+const issue_list = "issue posts teachers --list list"
+const show_list = "show --list list"
+const reoffer_list = "reoffer --list list"
+
+fn withdrawal(id: Str) -> Text { "withdraw {id} --list list" }
+
+fn reinstatement(id: Str) -> Text { "reinstate {id} --list list" }
+
+// Plays a scene in a folder that has these sheets, as the files `posts` and `teachers`.
+fn with_sheets(sheets: Sheets, scene: fn()) {
+  files = [("posts", sheets.posts.bytes), ("teachers", sheets.teachers.bytes)]
   scenarios.run(main, autostart: false, files: files, scene)
 }
 
-fn with_sheets(posts: Str, teachers: Str, scene: fn()) {
-  with_sample(() => {
-    write_file("posts", "{posts_header}{posts}")
-    write_file("teachers", "{header}{teachers}")
+// The same, once the file `list` has been issued from them, and has had these commands run on it.
+fn with_list(sheets: Sheets, after: [Text] = [], scene: fn()) {
+  with_sheets(sheets, () => {
+    expect run_command(issue_list).exit_code == 0
+    for command in after { expect run_command("{command} --list list").exit_code == 0 }
     scene()
   })
+}
+
+fn saved_list() -> Text { read_file("list") else panic("there's no list") }
+
+fn expect_printed(command: Str, stdout: Str) {
+  expect run_command(command) == CommandResult { stdout }
+}
+
+// Runs a command whose output nobody reads.
+fn expect_output_lost(command: Str) {
+  process = start_command(command)
+  process.close_output()
+  expect process.wait_for_exit(1m) == 4
 }
 
 fn refusal(exit_code: Int, message: Str) -> CommandResult {
@@ -40,13 +72,11 @@ const sample_comparison = """
   """
 
 test "the sample is compared" with scenarios {
-  with_sample(() => {
-    expect run_command("compare posts teachers") == CommandResult { stdout: sample_comparison }
-  })
+  with_sheets(sample, () => { expect_printed("compare posts teachers", sample_comparison) })
 }
 
 // The senior teacher's first choice makes a circle of three, which breaks up two swaps.
-const two_swaps = """
+const two_swaps_teachers = """
   T1,Latha,KLM-1,Maths,2001-06-01,GHSS Kottayam;GHS Kalpetta
   T2,Biju,KTM-1,Maths,2002-06-01,GHSS Thrissur
   T3,Asha,TSR-1,Maths,2003-06-01,GHSS Kollam;GHSS Kottayam
@@ -60,32 +90,37 @@ const two_swaps_posts = """
   WYD-1,GHS Kalpetta,Maths,
   """
 
-test "the old list stands if it grants more" with scenarios {
-  with_sheets(two_swaps_posts, two_swaps, () => {
-    expect run_command("compare posts teachers").stdout == """
-      4 requests
-      Method                    Granted  First choices
-      Direct swaps (old)              4              2
-      Circles and chains (new)        3              3
-      The old list stands, since it grants more requests.
+const two_swaps = sheets_of(two_swaps_posts, two_swaps_teachers)
 
+test "the old list stands if it grants more" with scenarios {
+  with_sheets(two_swaps, () => {
+    expect_printed(
+      "compare posts teachers",
       """
+        4 requests
+        Method                    Granted  First choices
+        Direct swaps (old)              4              2
+        Circles and chains (new)        3              3
+        The old list stands, since it grants more requests.
+
+        """,
+    )
   })
 }
 
 test "a mistake names its file" with scenarios {
-  with_sample(() => {
+  with_sheets(sample, () => {
     expect run_command("compare posts gone") == refusal(2, "gone: no such file or folder")
     expect run_command("compare teachers posts") == refusal(1, "teachers: there's no school column")
 
-    write_file("teachers", "{header}T1,Latha,KLM-1,Hindi,2001-06-01,")
+    write_file("teachers", "{teachers_header}T1,Latha,KLM-1,Hindi,2001-06-01,")
     expect run_command("compare posts teachers")
       == refusal(1, "teachers: T1 holds post KLM-1, but isn't qualified for Maths")
   })
 }
 
 test "a swap that nobody asked for stops the command" with scenarios {
-  with_sample(() => {
+  with_sheets(sample, () => {
     OldModule.pair_swaps.answer_next([Swap { senior: 0, junior: 1 }])
     expect run_command("compare posts teachers")
       == refusal(3, "Direct swaps (old) made a list that breaks a rule")
@@ -93,15 +128,8 @@ test "a swap that nobody asked for stops the command" with scenarios {
 }
 
 test "lost output is reported" with scenarios {
-  with_sample(() => {
-    process = start_command("compare posts teachers")
-    process.close_output()
-    expect process.wait_for_exit(1m) == 4
-  })
+  with_sheets(sample, () => { expect_output_lost("compare posts teachers") })
 }
-
-const issue_list = "issue posts teachers --list list"
-const show_list = "show --list list"
 
 const sample_groups = """
 
@@ -125,16 +153,16 @@ const sample_groups = """
   """
 
 test "a list is issued in groups, and outlives changes to the sheets" with scenarios {
-  with_sample(() => {
-    expected = CommandResult { stdout: "{sample_comparison}{sample_groups}" }
-    expect run_command(issue_list) == expected
-    write_file("teachers", header)
-    expect run_command(show_list) == expected
+  with_sheets(sample, () => {
+    expected = sample_comparison + sample_groups
+    expect_printed(issue_list, expected)
+    write_file("teachers", teachers_header)
+    expect_printed(show_list, expected)
   })
 }
 
 test "the old list is the one that's issued if it grants more" with scenarios {
-  with_sheets(two_swaps_posts, two_swaps, () => {
+  with_sheets(two_swaps, () => {
     printed = run_command(issue_list).stdout
     expect printed.ends_with("""
       Group 1: a swap
@@ -146,22 +174,22 @@ test "the old list is the one that's issued if it grants more" with scenarios {
         T3  Asha  GHSS Thrissur (TSR-1)  -> GHSS Kottayam (KTM-1)  Maths  choice 2
 
       """)
-    expect run_command(show_list).stdout == printed
+    expect_printed(show_list, printed)
   })
 }
 
 test "issuing never replaces a file" with scenarios {
-  with_sample(() => {
+  with_sheets(sample, () => {
     expect run_command("issue posts teachers --list posts")
       == refusal(1, "posts: this file exists, so give the new list another name")
-    expect read_file("posts") == sample_posts.utf8()
+    expect read_file("posts") == sample.posts
   })
 }
 
 test "a list that was edited to break a rule is refused" with scenarios {
-  with_sample(() => {
+  with_sheets(sample, () => {
     _ = run_command(issue_list)
-    saved = read_file("list") else panic("it was just issued")
+    saved = saved_list()
     write_file("list", saved.replace(`"wishes":["GHSS Kollam"]`, `"wishes":[]`))
     expect run_command(show_list)
       == refusal(1, "list: not a valid transfer list: its moves break a rule")
@@ -173,7 +201,7 @@ test "a list that was edited to break a rule is refused" with scenarios {
 
 test "a file that's cut off inside a letter is a mistake, whichever command reads it"
     with scenarios {
-  with_sample(() => {
+  with_sheets(sample, () => {
     write_file("cut", "ലത".bytes[..4])
     command = each(
       "show --list cut",
@@ -190,35 +218,26 @@ test "a file that's cut off inside a letter is a mistake, whichever command read
 }
 
 test "whatever fails, a list is issued whole or not at all" with scenarios {
-  with_sample(() => check_all_or_nothing(issue_list, reads: [show_list]))
+  with_sheets(sample, () => check_all_or_nothing(issue_list, reads: [show_list]))
 }
 
 test "of two lists that are issued to one file at once, only one is" with scenarios {
-  with_sample(() => {
-    write_file("other_posts", "{posts_header}{two_swaps_posts}")
-    write_file("others", "{header}{two_swaps}")
+  with_sheets(sample, () => {
+    write_file("other_posts", two_swaps.posts)
+    write_file("others", two_swaps.teachers)
     check_concurrent(issue_list, "issue other_posts others --list list", reads: [show_list])
   })
 }
 
-fn with_issued_list(scene: fn()) {
-  with_sample(() => {
-    expect run_command(issue_list).exit_code == 0
-    scene()
-  })
-}
-
-fn withdrawal(id: Str) -> Text { "withdraw {id} --list list" }
-
 test "withdrawals are announced, and the list then shows what stands" with scenarios {
-  with_issued_list(() => {
-    expect run_command(withdrawal("t05")).stdout == """
+  with_list(sample, () => {
+    expect_printed(withdrawal("t05"), """
       This cancels 2 moves.
         T05  Anitha Joseph  stays at GHSS Thrissur (TSR-2)  CANCELLED: T05 withdrew
         T06  Rahim Kutty    stays at GHSS Kannur (KNR-1)    CANCELLED: T05 withdrew
       After withdrawals: 6 granted, 2 cancelled.
 
-      """
+      """)
     expect run_command(withdrawal("T02")).stdout.starts_with("This cancels 3 moves.")
 
     shown = run_command(show_list).stdout
@@ -234,7 +253,7 @@ fn teachers_with(printed: Str, words: Str) -> List<Text> {
 }
 
 test "a withdrawal from the old list cancels both halves of a swap" with scenarios {
-  with_sheets(two_swaps_posts, two_swaps, () => {
+  with_sheets(two_swaps, () => {
     _ = run_command(issue_list)
     expect teachers_with(run_command(withdrawal("T4")).stdout, "CANCELLED") == ["T4", "T1"]
     expect teachers_with(run_command(show_list).stdout, "->") == ["T2", "T3"]
@@ -242,7 +261,7 @@ test "a withdrawal from the old list cancels both halves of a swap" with scenari
 }
 
 test "a withdrawal with no move behind it is recorded, and changes no move" with scenarios {
-  with_issued_list(() => {
+  with_list(sample, () => {
     _ = run_command(withdrawal("T05"))
     before = run_command(show_list).stdout
     for id in ["T06", "T09", "T10"] {
@@ -258,7 +277,7 @@ test "a withdrawal with no move behind it is recorded, and changes no move" with
 }
 
 test "a repeated or mistaken withdrawal changes nothing" with scenarios {
-  with_issued_list(() => {
+  with_list(sample, () => {
     ids = ["T05", "T06", "T09", "T10"]
     for id in ids { _ = run_command(withdrawal(id)) }
     saved = read_file("list")
@@ -274,8 +293,8 @@ test "a repeated or mistaken withdrawal changes nothing" with scenarios {
 }
 
 test "a saved withdrawal that can't have happened is refused" with scenarios {
-  with_issued_list(() => {
-    saved = read_file("list") else panic("it was just issued")
+  with_list(sample, () => {
+    saved = saved_list()
     for withdrawn in ["[10]", "[0,0]"] {
       write_file("list", saved.replace(`"withdrawn":[]`, "\"withdrawn\":{withdrawn}"))
       expect run_command(show_list).stderr.contains("a withdrawal from a move that isn't there")
@@ -284,7 +303,7 @@ test "a saved withdrawal that can't have happened is refused" with scenarios {
 }
 
 test "whatever fails, a withdrawal is saved whole or not at all" with scenarios {
-  with_issued_list(() => check_all_or_nothing(withdrawal("T05"), reads: [show_list]))
+  with_list(sample, () => check_all_or_nothing(withdrawal("T05"), reads: [show_list]))
 }
 
 table Reading | file: Str  | command: Str {
@@ -296,7 +315,7 @@ table Reading | file: Str  | command: Str {
 
 test "a damaged file is used or is refused as a mistake" (reading: Reading, at: u16, byte: u8)
     with scenarios {
-  with_issued_list(() => {
+  with_list(sample, () => {
     var contents = (read_file(reading.file) else panic("it was just written")).into_bytes()
     contents[Int(at) % contents.size] = byte
     write_file(reading.file, contents)
@@ -309,18 +328,11 @@ test "a damaged file is used or is refused as a mistake" (reading: Reading, at: 
   })
 }
 
-fn with_network(posts: Str, teachers: Str, scene: fn()) {
-  with_sheets(posts, teachers, () => {
-    expect run_command(issue_list).exit_code == 0
-    scene()
-  })
-}
-
 test "a vacancy is used however its subject is typed, so the move outlives a withdrawal"
     with scenarios {
   posts = "A1,A,Maths,\nB1,B,Maths,\nB2,B,{each("Maths", "MATHS")},yes\nC1,C,Maths,yes"
   teachers = "T1,Latha,A1,Maths,2005-06-01,B\nT2,Biju,B1,Maths,2001-06-01,C"
-  with_network(posts, teachers, () => {
+  with_list(sheets_of(posts, teachers), () => {
     expect teachers_with(run_command(withdrawal("T2")).stdout, "CANCELLED") == ["T2"]
     expect teachers_with(run_command(show_list).stdout, "-> B (B2)") == ["T1"]
   })
@@ -333,7 +345,7 @@ test "a group has one move to a school and subject, however that's typed" with s
     T2,Biju,B2,Maths,2002-06-01,A
     T3,Asha,A2,Maths,2003-06-01,B
     """
-  with_network(posts, teachers, () => {
+  with_list(sheets_of(posts, teachers), () => {
     expect teachers_with(run_command(withdrawal("T1")).stdout, "CANCELLED") == ["T1", "T2"]
     expect teachers_with(run_command(show_list).stdout, "-> B (B1)") == ["T3"]
   })
@@ -351,14 +363,14 @@ test "a school's vacancy goes to the senior, though its name was typed in two wa
 
   posts = "A1,A,Maths,\nA2,A,Maths,\nB1,{usual},Hindi,yes\nB2,{other},Maths,yes"
   teachers = "T1,Latha,A1,Maths,2001-06-01,{usual}\nT2,Biju,A2,Maths,2011-06-01,{other}"
-  with_network(posts, teachers, () => {
+  with_list(sheets_of(posts, teachers), () => {
     expect teachers_with(run_command(show_list).stdout, "-> {usual} (B2)") == ["T1"]
   })
 }
 
 test "a school is the same in straight and in curly quotation marks" with scenarios {
   posts = "A1,A,Maths,\nB1,GHSS 'West',English,yes\nB2,GHSS ‘West’,Maths,yes"
-  with_sheets(posts, "T1,Anu,A1,Maths,2001-06-01,GHSS 'West'", () => {
+  with_sheets(sheets_of(posts, "T1,Anu,A1,Maths,2001-06-01,GHSS 'West'"), () => {
     expect_printed(issue_list, """
       1 request
       Method                    Granted  First choices
@@ -377,7 +389,7 @@ test "a school is the same in straight and in curly quotation marks" with scenar
 const list_with_both_apostrophes: [u8] = embed "../test/data/list_with_both_apostrophes.json"
 
 test "a list that was saved with both spellings of a school reads as it did" with scenarios {
-  with_sample(() => {
+  with_sheets(sample, () => {
     write_file("list", list_with_both_apostrophes)
     expect_printed(show_list, """
       2 requests
@@ -397,19 +409,18 @@ test "a list that was saved with both spellings of a school reads as it did" wit
 }
 
 test "a teacher can withdraw though their id was pasted with an invisible mark" with scenarios {
-  with_network("A1,A,Maths,\nB1,B,Maths,yes", "T1\u{200b},Latha,A1,Maths,2001-06-01,B", () => {
-    expect run_command(withdrawal("T1")).stdout.starts_with("This cancels 1 move.")
-  })
+  with_list(
+    sheets_of("A1,A,Maths,\nB1,B,Maths,yes", "T1\u{200b},Latha,A1,Maths,2001-06-01,B"),
+    () => {
+      expect run_command(withdrawal("T1")).stdout.starts_with("This cancels 1 move.")
+    },
+  )
 }
 
 test "a list or a withdrawal is saved even if its output is lost" with scenarios {
-  with_sample(() => {
-    for command in [issue_list, "withdraw T05 --list list"] {
-      process = start_command(command)
-      process.close_output()
-      expect process.wait_for_exit(1m) == 4
-    }
-
+  with_sheets(sample, () => {
+    expect_output_lost(issue_list)
+    expect_output_lost(withdrawal("T05"))
     expect teachers_with(run_command(show_list).stdout, "CANCELLED") == ["T06", "T05"]
   })
 }
@@ -421,7 +432,7 @@ table Rival   | command: Str {
 }
 
 test "commands at the same time act as if one came after the other" (rival: Rival) with scenarios {
-  with_issued_list(() => check_concurrent(withdrawal("T05"), rival.command, reads: [show_list]))
+  with_list(sample, () => check_concurrent(withdrawal("T05"), rival.command, reads: [show_list]))
 }
 
 // Returns the words of the list that's issued, in lower case and their usual forms.
@@ -435,19 +446,19 @@ fn issued_words(network: Network, typing: Typing, list: Str) -> List<Text> {
 
 test "how names are typed changes no move" (seed: u64, post_count: PostCount) with scenarios {
   network = random_network(seed, post_count)
-  with_sample(() => {
+  with_sheets(sample, () => {
     expect issued_words(network, :careless(seed), "one") == issued_words(network, :tidy, "other")
   })
 }
 
 // An earlier version issued this from sheets that declared no vacancy, and whose joining years were
 // 0201 and 2091. Then T02 withdrew.
-const earlier_list: [u8] = embed "../test/data/list_with_undeclared_vacancy.json"
+const list_with_undeclared_vacancy: [u8] = embed "../test/data/list_with_undeclared_vacancy.json"
 
 test "a list that was issued earlier opens, whatever its vacancies and dates" with scenarios {
-  with_sample(() => {
-    write_file("list", earlier_list)
-    expect run_command(show_list).stdout == """
+  with_sheets(sample, () => {
+    write_file("list", list_with_undeclared_vacancy)
+    expect_printed(show_list, """
       2 requests
       Method                    Granted  First choices
       Direct swaps (old)              0              0
@@ -459,14 +470,15 @@ test "a list that was issued earlier opens, whatever its vacancies and dates" wi
         T02  Biju Thomas  stays at GHSS Kottayam (KTM-1)  CANCELLED: T02 withdrew
         T01  Latha Nair   GHSS Kollam (KLM-1)             -> GHSS Thrissur (TSR-1)  Maths  choice 1
 
-      """
-    expect run_command(withdrawal("T01")).stdout == """
+      """)
+    expect_printed(withdrawal("T01"), """
       This cancels 1 move.
         T01  Latha Nair  stays at GHSS Kollam (KLM-1)  CANCELLED: T01 withdrew
       After withdrawals: 0 granted, 2 cancelled.
 
-      """
-    expect read_file_bytes("list") == earlier_list.replace(`"withdrawn":[0]`, `"withdrawn":[0,1]`)
+      """)
+    expect read_file_bytes("list")
+      == list_with_undeclared_vacancy.replace(`"withdrawn":[0]`, `"withdrawn":[0,1]`)
   })
 }
 
@@ -490,7 +502,7 @@ fn missing_teachers(posts: Str, ids: Str) -> Text {
 }
 
 test "a post isn't given away when its teacher's row is lost" with scenarios {
-  with_sample(() => {
+  with_sheets(sample, () => {
     write_file(
       "posts",
       """
@@ -500,24 +512,22 @@ test "a post isn't given away when its teacher's row is lost" with scenarios {
         KTM-1,GHSS Kottayam,Maths
         """,
     )
-    write_file("teachers", "{header}{latha_and_biju}")
+    write_file("teachers", "{teachers_header}{latha_and_biju}")
     expect_sheets_refused(missing_teachers("1 post that's", "TSR-1"))
 
-    write_file("teachers", "{header}{latha_and_biju}{fathima}")
-    expect run_command(issue_list) == CommandResult {
-      stdout: """
-        2 requests
-        Method                    Granted  First choices
-        Direct swaps (old)              2              1
-        Circles and chains (new)        2              1
-        The new list stands.
+    write_file("teachers", "{teachers_header}{latha_and_biju}{fathima}")
+    expect_printed(issue_list, """
+      2 requests
+      Method                    Granted  First choices
+      Direct swaps (old)              2              1
+      Circles and chains (new)        2              1
+      The new list stands.
 
-        Group 1: a swap
-          T01  Latha Nair   GHSS Kollam (KLM-1)    -> GHSS Kottayam (KTM-1)  Maths  choice 2
-          T02  Biju Thomas  GHSS Kottayam (KTM-1)  -> GHSS Kollam (KLM-1)    Maths  choice 1
+      Group 1: a swap
+        T01  Latha Nair   GHSS Kollam (KLM-1)    -> GHSS Kottayam (KTM-1)  Maths  choice 2
+        T02  Biju Thomas  GHSS Kottayam (KTM-1)  -> GHSS Kollam (KLM-1)    Maths  choice 1
 
-        """,
-    }
+      """)
   })
 }
 
@@ -529,7 +539,7 @@ test "sheets are accepted only if no teacher's row is lost" (
   network = random_network(seed, post_count)
   kept = network.teachers.filter(teacher => not lost_rows.has(teacher.post))
   lost = network.teachers.map(teacher => teacher.post).filter(post => lost_rows.has(post)).sorted()
-  with_sample(() => {
+  with_sheets(sample, () => {
     write_file("posts", networks.posts_sheet(network, :tidy))
     write_file(
       "teachers",
@@ -556,46 +566,41 @@ const posts_with_a_vacancy = """
 
 const vinod = "T04,Vinod Kumar,PKD-1,English,1950-01-01,\n"
 
-fn with_a_vacancy(teachers: Str, scene: fn()) {
-  with_sheets("", teachers, () => {
-    write_file("posts", posts_with_a_vacancy)
-    scene()
-  })
+fn one_vacancy(teachers: Str) -> Sheets {
+  Sheets { posts: posts_with_a_vacancy, teachers: "{teachers_header}{teachers}" }
 }
 
 test "a post that's declared vacant is given out" with scenarios {
-  with_a_vacancy("{latha_and_biju}{vinod}", () => {
-    expect run_command(issue_list) == CommandResult {
-      stdout: """
-        2 requests
-        Method                    Granted  First choices
-        Direct swaps (old)              2              1
-        Circles and chains (new)        2              2
-        The new list stands.
+  with_sheets(one_vacancy("{latha_and_biju}{vinod}"), () => {
+    expect_printed(issue_list, """
+      2 requests
+      Method                    Granted  First choices
+      Direct swaps (old)              2              1
+      Circles and chains (new)        2              2
+      The new list stands.
 
-        Group 1: a chain of 2, ending at a vacant post
-          T02  Biju Thomas  GHSS Kottayam (KTM-1)  -> GHSS Kollam (KLM-1)    Maths  choice 1
-          T01  Latha Nair   GHSS Kollam (KLM-1)    -> GHSS Thrissur (TSR-1)  Maths  choice 1
+      Group 1: a chain of 2, ending at a vacant post
+        T02  Biju Thomas  GHSS Kottayam (KTM-1)  -> GHSS Kollam (KLM-1)    Maths  choice 1
+        T01  Latha Nair   GHSS Kollam (KLM-1)    -> GHSS Thrissur (TSR-1)  Maths  choice 1
 
-        """,
-    }
+      """)
   })
 }
 
 test "a missing teacher is noticed even if nobody wants their post" with scenarios {
-  with_a_vacancy(latha_and_biju, () => {
+  with_sheets(one_vacancy(latha_and_biju), () => {
     expect_sheets_refused(missing_teachers("1 post that's", "PKD-1"))
   })
 }
 
 test "a post can't be both held and declared vacant" with scenarios {
-  with_a_vacancy("{latha_and_biju}{fathima}{vinod}", () => {
+  with_sheets(one_vacancy("{latha_and_biju}{fathima}{vinod}"), () => {
     expect_sheets_refused("teachers: line 4: post TSR-1 is marked vacant, but T03 holds it")
   })
 }
 
 test "a doubtful vacancy is refused" with scenarios {
-  with_a_vacancy("{latha_and_biju}{fathima}{vinod}", () => {
+  with_sheets(one_vacancy("{latha_and_biju}{fathima}{vinod}"), () => {
     write_file("posts", posts_with_a_vacancy.replace(" YES ", "maybe"))
     expect_sheets_refused("posts: line 3: vacant has to be yes, no or blank, and not maybe")
   })
@@ -610,7 +615,7 @@ test "a mistake in a row is reported before a missing teacher" with scenarios {
   )
 
   teachers = "T01,Latha Nair,KLM-1,Maths,1999-06-01,\n{vinod.replace("PKD-1", post)}"
-  with_a_vacancy(teachers, () => expect_sheets_refused("teachers: {mistake}"))
+  with_sheets(one_vacancy(teachers), () => expect_sheets_refused("teachers: {mistake}"))
 }
 
 fn set_clock(utc: Str) {
@@ -619,13 +624,13 @@ fn set_clock(utc: Str) {
 }
 
 // Latha, who joined in 1999, and Biju want the same vacancy.
-fn with_biju_joining(date: Str, scene: fn()) {
+fn biju_joining(date: Str) -> Sheets {
   posts = "KLM-1,GHSS Kollam,Maths,\nTSR-1,GHSS Thrissur,Maths,yes\nKTM-1,GHSS Kottayam,Maths,"
   teachers = """
     T01,Latha Nair,KLM-1,Maths,1999-06-01,GHSS Thrissur
     T02,Biju Thomas,KTM-1,Maths,{date},GHSS Thrissur
     """
-  with_sheets(posts, teachers, scene)
+  sheets_of(posts, teachers)
 }
 
 fn impossible_date(date: Str, this_year: Int) -> Text {
@@ -634,7 +639,7 @@ fn impossible_date(date: Str, this_year: Int) -> Text {
 
 test "a mistyped year doesn't decide seniority" with scenarios {
   date = each("0201-06-04", "2091-06-04")
-  with_biju_joining(date, () => {
+  with_sheets(biju_joining(date), () => {
     set_clock("2027-01-07T12:00:00Z")
     expect_sheets_refused(impossible_date(date, 2027))
   })
@@ -646,7 +651,7 @@ type TypedYear = Int where 1900 <= it <= 2150
 test "a joining date is used just if its year is possible" (this_year: ClockYear, year: TypedYear)
     with scenarios {
   date = "{year}-06-04"
-  with_biju_joining(date, () => {
+  with_sheets(biju_joining(date), () => {
     set_clock("{this_year}-03-01T12:00:00Z")
     if 1950 <= year <= this_year {
       senior = if year < 1999 { "T02" } else { "T01" }
@@ -666,7 +671,7 @@ test "the allowed years begin with 1950, and end with this one in UTC" with scen
     ("2028-01-01T00:00:00Z", "2028-12-31", true),
   )
 
-  with_biju_joining(date, () => {
+  with_sheets(biju_joining(date), () => {
     set_clock(now)
     if is_allowed {
       expect run_command(issue_list).exit_code == 0
@@ -677,19 +682,17 @@ test "the allowed years begin with 1950, and end with this one in UTC" with scen
 }
 
 test "the clock changes no list, and doesn't stop one from opening" with scenarios {
-  with_issued_list(() => {
-    expected = CommandResult { stdout: "{sample_comparison}{sample_groups}" }
+  with_list(sample, () => {
+    expected = sample_comparison + sample_groups
     set_clock("2090-01-01T00:00:00Z")
-    expect run_command("issue posts teachers --list later") == expected
+    expect_printed("issue posts teachers --list later", expected)
     expect read_file("later") == read_file("list")
 
     set_clock("1980-01-01T00:00:00Z")  // before any of them joined
-    expect run_command(show_list) == expected
+    expect_printed(show_list, expected)
     expect run_command(withdrawal("T05")).stdout.starts_with("This cancels 2 moves.")
   })
 }
-
-const reoffer_list = "reoffer --list list"
 
 const district_posts = """
   KLM-1,GHSS Kollam,Maths,
@@ -712,12 +715,13 @@ const district_teachers = """
   T07,Deepa Varma,TIR-1,Maths,2015-06-01,GHSS Thrissur
   """
 
-fn expect_printed(command: Str, stdout: Str) {
-  expect run_command(command) == CommandResult { stdout }
-}
+const district = sheets_of(district_posts, district_teachers)
+
+// In the district this cancels a circle, so an offer would grant more moves.
+const freeing_posts: List<Text> = ["withdraw T01"]
 
 test "freed posts are offered again, between withdrawals" with scenarios {
-  with_sheets(district_posts, district_teachers, () => {
+  with_sheets(district, () => {
     expect_printed(issue_list, """
       7 requests
       Method                    Granted  First choices
@@ -822,7 +826,7 @@ test "an earlier version's list isn't offered again, even after a withdrawal" wi
       + "that nobody declared, and its posts can't be offered again",
   )
 
-  with_sample(() => {
+  with_sheets(sample, () => {
     write_file("list", list_before_offers)
     expect run_command(reoffer_list) == refused and read_file_bytes("list") == list_before_offers
 
@@ -836,17 +840,9 @@ test "an earlier version's list isn't offered again, even after a withdrawal" wi
   })
 }
 
-// T01's withdrawal has cancelled a circle, so an offer would grant more moves.
-fn with_freed_posts(scene: fn()) {
-  with_network(district_posts, district_teachers, () => {
-    expect run_command(withdrawal("T01")).exit_code == 0
-    scene()
-  })
-}
-
 test "an offer reads no sheet, and the clock doesn't change it" with scenarios {
-  with_freed_posts(() => {
-    write_file("other", read_file("list") else panic("it was just issued"))
+  with_list(district, after: freeing_posts, () => {
+    write_file("other", saved_list())
     expected = run_command("reoffer --list other")
     expect expected.stdout.starts_with("Offer 2: 5 requests")
 
@@ -858,8 +854,8 @@ test "an offer reads no sheet, and the clock doesn't change it" with scenarios {
 }
 
 test "an offer that grants nothing leaves the file as it was typed" with scenarios {
-  with_issued_list(() => {
-    saved = " " + (read_file("list") else panic("it was just issued"))
+  with_list(sample, () => {
+    saved = " " + saved_list()
     write_file("list", saved)
     expect_printed(reoffer_list, "No more moves can be granted.\n")
     expect read_file("list") == saved
@@ -867,7 +863,7 @@ test "an offer that grants nothing leaves the file as it was typed" with scenari
 }
 
 test "an offer that fails changes nothing" with scenarios {
-  with_freed_posts(() => {
+  with_list(district, after: freeing_posts, () => {
     saved = read_file("list")
     expect run_command("reoffer --list gone") == refusal(2, "gone: no such file or folder")
     expect read_file("gone") is none
@@ -883,31 +879,37 @@ test "an offer that fails changes nothing" with scenarios {
 }
 
 test "an offer is saved even if its output is lost" with scenarios {
-  with_freed_posts(() => {
-    process = start_command(reoffer_list)
-    process.close_output()
-    expect process.wait_for_exit(1m) == 4
+  with_list(district, after: freeing_posts, () => {
+    expect_output_lost(reoffer_list)
     expect run_command(show_list).stdout.contains("Offer 2: 5 requests")
   })
 }
 
 test "whatever fails, an offer is saved whole or not at all" with scenarios {
-  with_freed_posts(() => check_all_or_nothing(reoffer_list, reads: [show_list]))
+  with_list(district, after: freeing_posts, () => check_all_or_nothing(reoffer_list, reads: [
+    show_list,
+  ]))
 }
 
 test "an offer and another command at once act as if one came after the other" with scenarios {
   // T04 has a move that the offer builds on, and T06 has none yet.
   rival = each(reoffer_list, show_list, "withdraw T04 --list list", "withdraw T06 --list list")
-  with_freed_posts(() => check_concurrent(reoffer_list, rival, reads: [show_list]))
+  with_list(district, after: freeing_posts, () => check_concurrent(reoffer_list, rival, reads: [
+    show_list,
+  ]))
 }
 
 test "a withdrawal isn't lost to an offer that begins while it's being saved" with scenarios {
-  with_freed_posts(() => check_concurrent(withdrawal("T06"), reoffer_list, reads: [show_list]))
+  with_list(
+    district,
+    after: freeing_posts,
+    () => check_concurrent(withdrawal("T06"), reoffer_list, reads: [show_list]),
+  )
 }
 
 test "a damaged list is offered again or is refused as a mistake" (at: u16, byte: u8)
     with scenarios {
-  with_freed_posts(() => {
+  with_list(district, after: freeing_posts, () => {
     for command in [reoffer_list, "withdraw T06 --list list"] { _ = run_command(command) }
     var contents = read_file_bytes("list") else panic("it was just written")
     contents[Int(at) % contents.size] = byte
@@ -920,17 +922,8 @@ test "a damaged list is offered again or is refused as a mistake" (at: u16, byte
   })
 }
 
-fn reinstatement(id: Str) -> Text { "reinstate {id} --list list" }
-
-fn with_district_after(commands: [Text], scene: fn()) {
-  with_network(district_posts, district_teachers, () => {
-    for command in commands { expect run_command("{command} --list list").exit_code == 0 }
-    scene()
-  })
-}
-
 test "a mistaken withdrawal is taken back, and its circle is restored" with scenarios {
-  with_district_after([], () => {
+  with_list(district, () => {
     issued = run_command(show_list).stdout
     _ = run_command(withdrawal("T02"))
     expect_printed(reinstatement("t02"), """
@@ -953,7 +946,7 @@ test "a mistaken withdrawal is taken back, and its circle is restored" with scen
 const list_before_reinstating: [u8] = embed "../test/data/list_before_reinstating.json"
 
 test "a restored move keeps the number of its offer" with scenarios {
-  with_sample(() => {
+  with_sheets(sample, () => {
     write_file("list", list_before_reinstating)
     expect_printed(reinstatement("T04"), """
       The withdrawal of T04 (Suresh Menon) is taken back.
@@ -968,7 +961,7 @@ test "a restored move keeps the number of its offer" with scenarios {
 }
 
 test "a teacher who had no move takes part in offers once they're reinstated" with scenarios {
-  with_district_after(["withdraw T01", "withdraw T06"], () => {
+  with_list(district, after: ["withdraw T01", "withdraw T06"], () => {
     expect_printed(reinstatement("T06"), """
       The withdrawal of T06 (Rahim Kutty) is taken back.
       No move is restored.
@@ -998,7 +991,7 @@ test "a teacher who had no move takes part in offers once they're reinstated" wi
 
 test "a withdrawal from an earlier version's list is taken back, and it still gets no offer"
     with scenarios {
-  with_sample(() => {
+  with_sheets(sample, () => {
     write_file("list", list_before_offers.replace(`"withdrawn":[]`, `"withdrawn":[1]`))
     expect_printed(reinstatement("T02"), """
       The withdrawal of T02 (Biju Thomas) is taken back.
@@ -1014,7 +1007,7 @@ test "a withdrawal from an earlier version's list is taken back, and it still ge
 }
 
 test "a reinstatement that's refused changes nothing" with scenarios {
-  with_freed_posts(() => {
+  with_list(district, after: freeing_posts, () => {
     saved = read_file("list")
     expect run_command(reinstatement("T99")) == refusal(1, "list: there's no teacher T99")
 
@@ -1026,30 +1019,36 @@ test "a reinstatement that's refused changes nothing" with scenarios {
 }
 
 test "a reinstatement is saved even if its output is lost" with scenarios {
-  with_freed_posts(() => {
-    process = start_command(reinstatement("T01"))
-    process.close_output()
-    expect process.wait_for_exit(1m) == 4
+  with_list(district, after: freeing_posts, () => {
+    expect_output_lost(reinstatement("T01"))
     expect teachers_with(run_command(show_list).stdout, "->") == ["T01", "T02", "T03", "T04"]
   })
 }
 
 test "whatever fails, a reinstatement is saved whole or not at all" with scenarios {
-  with_freed_posts(() => check_all_or_nothing(reinstatement("T01"), reads: [show_list]))
+  with_list(
+    district,
+    after: freeing_posts,
+    () => check_all_or_nothing(reinstatement("T01"), reads: [show_list]),
+  )
 }
 
 test "a reinstatement and another command at once act as if one came after the other"
     with scenarios {
   rival = each(show_list, reoffer_list, "withdraw T02 --list list", "reinstate T01 --list list")
-  with_freed_posts(() => check_concurrent(reinstatement("T01"), rival, reads: [show_list]))
+  with_list(
+    district,
+    after: freeing_posts,
+    () => check_concurrent(reinstatement("T01"), rival, reads: [show_list]),
+  )
 }
 
 test "the help names reinstate" with scenarios {
-  with_sample(() => { expect run_command("--help").stdout.contains("reinstate") })
+  with_sheets(sample, () => { expect run_command("--help").stdout.contains("reinstate") })
 }
 
 test "a withdrawal that's taken back after an offer takes nothing from that offer" with scenarios {
-  with_district_after(["withdraw T01", "reoffer"], () => {
+  with_list(district, after: ["withdraw T01", "reoffer"], () => {
     before = run_command(show_list).stdout
     expect_printed(reinstatement("T01"), """
       The withdrawal of T01 (Latha Nair) is taken back.
@@ -1062,8 +1061,8 @@ test "a withdrawal that's taken back after an offer takes nothing from that offe
 }
 
 test "a cleared move that was edited to break a rule isn't restored" with scenarios {
-  with_district_after(["withdraw T01", "reoffer"], () => {
-    saved = read_file("list") else panic("it was just written")
+  with_list(district, after: ["withdraw T01", "reoffer"], () => {
+    saved = saved_list()
     edited = saved.replace(`"who":0,"post":1`, `"who":0,"post":6`)
     write_file("list", edited)
     expect run_command(reinstatement("T01"))
@@ -1077,7 +1076,7 @@ test "a cleared move that was edited to break a rule isn't restored" with scenar
 const list_with_held_circle: [u8] = embed "../test/data/list_with_held_circle.json"
 
 test "a withdrawal doesn't hold back moves that can be made without it" with scenarios {
-  with_sample(() => {
+  with_sheets(sample, () => {
     write_file("list", list_with_held_circle)
     expect_printed(reinstatement("T1"), """
       The withdrawal of T1 (Anu) is taken back.
@@ -1102,7 +1101,7 @@ test "a withdrawal doesn't hold back moves that can be made without it" with sce
 const list_with_three_offers: [u8] = embed "../test/data/list_with_three_offers.json"
 
 test "a post is free if a restored move from another offer leaves it" with scenarios {
-  with_sample(() => {
+  with_sheets(sample, () => {
     write_file("list", list_with_three_offers)
     expect_printed(reinstatement("T2"), """
       The withdrawal of T2 (Biju) is taken back.
@@ -1150,11 +1149,10 @@ test "a post is free if a restored move from another offer leaves it" with scena
 }
 
 test "after reinstatements, the counts end with how many moves stand" with scenarios {
-  with_issued_list(() => {
-    for command in ["withdraw T02", "withdraw T04", "reoffer", "reinstate T02", "reinstate T04"] {
-      expect run_command("{command} --list list").exit_code == 0
-    }
-
+  commands: List<Text> = [
+    "withdraw T02", "withdraw T04", "reoffer", "reinstate T02", "reinstate T04",
+  ]
+  with_list(sample, after: commands, () => {
     expect_printed(show_list, """
       9 requests
       Method                    Granted  First choices
@@ -1195,7 +1193,7 @@ test "after reinstatements, the counts end with how many moves stand" with scena
 
 test "a reinstatement prints no control character from a name" with scenarios {
   teachers = "T1,\"Latha\n\u{1b}[2JNair\",A1,Maths,2001-06-01,X"
-  with_network("A1,A,Maths,\nX1,X,Maths,yes", teachers, () => {
+  with_list(sheets_of("A1,A,Maths,\nX1,X,Maths,yes", teachers), () => {
     _ = run_command(withdrawal("T1"))
     expect_printed(reinstatement("T1"), """
       The withdrawal of T1 (Latha\u{fffd}\u{fffd}[2JNair) is taken back.
