@@ -132,3 +132,101 @@ test "a reinstatement and another command at once act as if one came after the o
 test "the help names reinstate" with scenarios {
   with_sheets(sample, () => { expect run_command("--help").stdout.contains("reinstate") })
 }
+
+test "moves come back though the other teacher in their circle withdrew first" with scenarios {
+  posts = """
+    A1,A,Maths,
+    B1,B,Maths,
+    C1,C,Maths,
+    D1,D,Maths,
+    X1,X,Maths,yes
+    """
+  teachers = """
+    T1,Anu,A1,Maths,2001-06-01,B
+    T2,Biju,B1,Maths,2002-06-01,C;X
+    T3,Chitra,C1,Maths,2003-06-01,D
+    T4,Deepa,D1,Maths,2004-06-01,A
+    """
+  commands: List<Text> = ["withdraw T3", "withdraw T1", "reoffer"]
+  with_list(sheets_of(posts, teachers), after: commands, () => {
+    expect_printed(reinstatement("T1"), """
+      The withdrawal of T1 (Anu) is taken back.
+      This restores 2 moves.
+        T4  Deepa  D (D1)  -> A (A1)  Maths  choice 1
+        T1  Anu    A (A1)  -> B (B1)  Maths  choice 1
+      In all: 3 granted.
+
+      """)
+  })
+}
+
+test "moves from two offers come back as one swap" with scenarios {
+  posts = """
+    A1,A,Maths,
+    B1,B,Maths,
+    C1,C,Maths,
+    D1,D,Maths,
+    E1,E,Maths,
+    F1,F,Maths,
+    X1,X,Maths,yes
+    Y1,Y,Maths,yes
+    """
+  teachers = """
+    T1,Anu,F1,Maths,2001-06-01,Y
+    T2,Biju,B1,Maths,2002-06-01,C;A
+    T3,Chitra,C1,Maths,2003-06-01,X
+    T4,Deepa,A1,Maths,2004-06-01,Y;B
+    T5,Elsy,D1,Maths,2005-06-01,X
+    T6,Faisal,E1,Maths,2006-06-01,Y
+    """
+  commands: List<Text> = [
+    "withdraw T1", "withdraw T3", "reoffer", "withdraw T4", "reoffer", "reinstate T3",
+  ]
+  with_list(sheets_of(posts, teachers), after: commands, () => {
+    expect_printed(reinstatement("T4"), """
+      The withdrawal of T4 (Deepa) is taken back.
+      This restores 2 moves.
+        T2  Biju   B (B1)  -> A (A1)  Maths  choice 2  offer 2
+        T4  Deepa  A (A1)  -> B (B1)  Maths  choice 2
+      In all: 4 granted.
+
+      """)
+    expect_printed(show_list, """
+      6 requests
+      Method                    Granted  First choices
+      Direct swaps (old)              2              0
+      Circles and chains (new)        4              3
+      The new list stands.
+
+      Offer 2: 4 requests
+      Method                    Granted  First choices
+      Direct swaps (old)              2              0
+      Circles and chains (new)        3              2
+      The new list stands.
+      In all: 3 granted.
+
+      Offer 3: 2 requests
+      Method                    Granted  First choices
+      Direct swaps (old)              0              0
+      Circles and chains (new)        1              1
+      The new list stands.
+      In all: 2 granted.
+      After reinstatements: 4 granted.
+
+      Group 2: a swap
+        T2  Biju   B (B1)  -> A (A1)  Maths  choice 2  offer 2
+        T4  Deepa  A (A1)  -> B (B1)  Maths  choice 2
+
+      Group 4: a move to a vacant post
+        T5  Elsy  D (D1)  -> X (X1)  Maths  choice 1  offer 2
+
+      Group 5: a move to a vacant post
+        T6  Faisal  E (E1)  -> Y (Y1)  Maths  choice 1  offer 3
+
+      Not granted
+        T1  Anu     stays at F (F1)  WITHDRAWN
+        T3  Chitra  stays at C (C1)
+
+      """)
+  })
+}

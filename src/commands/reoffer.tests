@@ -3,7 +3,7 @@ import server/scenarios {
 }
 import ../main {
   district, expect_output_lost, expect_printed, freeing_posts, issue_list, refusal, reoffer_list,
-  sample, saved_list, set_clock, show_list, with_list, with_sheets, withdrawal,
+  sample, saved_list, set_clock, sheets_of, show_list, with_list, with_sheets, withdrawal,
 }
 import ../old_module { OldModule, Swap }
 
@@ -182,5 +182,32 @@ test "a damaged list is offered again or is refused as a mistake" (at: u16, byte
     is_refused = not result.stderr.is_empty()
     expect result.exit_code == if is_refused { 1 } else { 0 }
     expect result.stdout.is_empty() == is_refused
+  })
+}
+
+test "a lost move whose post is freed later is given out by a further offer" with scenarios {
+  posts = """
+    A1,A,Maths,
+    B1,B,Maths,
+    X1,X,Maths,yes
+    """
+  teachers = """
+    T1,Anu,A1,Maths,2001-06-01,X
+    T2,Biju,B1,Maths,2002-06-01,X
+    """
+  commands: List<Text> = ["withdraw T1", "reoffer", "reinstate T1", "withdraw T2"]
+  with_list(sheets_of(posts, teachers), after: commands, () => {
+    expect_printed(reoffer_list, """
+      Offer 3: 1 request
+      Method                    Granted  First choices
+      Direct swaps (old)              0              0
+      Circles and chains (new)        1              1
+      The new list stands.
+      In all: 1 granted.
+
+      Group 3: a move to a vacant post
+        T1  Anu  A (A1)  -> X (X1)  Maths  choice 1  offer 3
+
+      """)
   })
 }

@@ -1,7 +1,7 @@
 import server/scenarios { run_command, write_file }
 import ../main {
-  expect_printed, issue_list, refusal, sample, saved_list, show_list, with_list, with_sheets,
-  withdrawal,
+  expect_printed, issue_list, refusal, sample, saved_list, sheets_of, show_list, with_list,
+  with_sheets, withdrawal,
 }
 
 test "a list that was edited to break a rule is refused" with scenarios {
@@ -67,5 +67,16 @@ test "after reinstatements, the counts end with how many moves stand" with scena
         T09  Shiny George  stays at GHS Kalpetta (WYD-1)
 
       """)
+  })
+}
+
+test "a list in which a teacher withdrew twice is refused, and is left as it was" with scenarios {
+  teachers = "T1,Anu,A1,Maths,2001-06-01,B\nT2,Biju,B1,Maths,2002-06-01,A"
+  with_list(sheets_of("A1,A,Maths,\nB1,B,Maths,", teachers), () => {
+    edited = saved_list().replace(`"withdrawn":[]`, `"withdrawn":[0,0]`)
+    write_file("list", edited)
+    reason = "it has a withdrawal from a move that isn't there"
+    expect run_command(show_list) == refusal(1, "list: not a valid transfer list: {reason}")
+    expect saved_list() == edited
   })
 }
