@@ -1,10 +1,8 @@
 // Watches drawn runs for the harm that restoring moves could do. It sees only which moves stand,
 // and knows nothing of groups or of how moves are chosen.
 import random { Rng }
-import ./comparison { Comparison }
 import ./report
-import ./samples { random_round }
-import ./search
+import ./samples { list_for, random_round }
 import ./transfer_list { TransferList }
 
 // A move that this withdrawal cancelled, and that hasn't stood since.
@@ -67,8 +65,7 @@ fn Watched.step(edit self, edit rng: Rng) {
 fn for_each_drawn_list(check: fn(Watched)) {
   for seed in 0..400 {
     round = random_round(u64(seed), 8 + seed % 16, 4 + seed % 8)
-    comparison = Comparison.checked(round, round.swap_again(), search.follow_wishes(round))
-    var rng = random.new(u64(seed)), watched = Watched { list: TransferList.issue(comparison) }
+    var rng = random.new(u64(seed)), watched = Watched { list: list_for(round, :both) }
     for _ in 0..30 {
       watched.step(edit rng)
       check(watched)

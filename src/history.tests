@@ -4,7 +4,7 @@ import random
 import ./comparison { Comparison }
 import ./report
 import ./round { Member, Round }
-import ./samples { random_round }
+import ./samples { list_for, plain_lines, random_round }
 import ./search
 import ./transfer_list { TransferList }
 
@@ -280,9 +280,6 @@ fn Office.shown(self) -> Text {
   text + @groups_text(1) + if refused.is_empty() { "" } else { "\nNot granted\n{refused}" }
 }
 
-// Returns the lines, without the spaces that line up their columns.
-fn plain_lines(text: Str) -> List<Text> { text.lines().map(line => line.words().list().join(" ")) }
-
 fn expect_offer(edit list: TransferList, edit office: Office) {
   (takers, second) = office.second_list()
   winner = second.winning_list()
@@ -362,10 +359,8 @@ fn expect_model(
   round = random_round(seed, post_count, school_count)
 
   // A list of swaps leaves more for later offers to do.
-  circled = if rng.below(3) == 0 { round.own_posts() } else { search.follow_wishes(round) }
-  comparison = Comparison.checked(round, round.swap_again(), circled)
-  var list = TransferList.issue(comparison)
-  var office = Office { round, counts: report.counts_text(comparison.counts()) }
+  var list = list_for(round, if rng.below(3) == 0 { :only_old } else { :both })
+  var office = Office { round, counts: report.counts_text(list.comparison.counts()) }
   office.add_moves(list.standing.places)
 
   for _ in 0..step_count {

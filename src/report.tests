@@ -1,25 +1,19 @@
-import ./comparison { Comparison }
 import ./roster { Post }
 import ./round { Member, Round }
-import ./samples { random_round, round_of }
-import ./search
+import ./samples { list_for, plain_lines, random_round, round_of }
 
 const no_withdrawals = 1_000  // a gap that is larger than any round here
 
 // Returns a list from which the teachers at every `gap`th position have withdrawn.
 fn list_after_withdrawals(seed: u64, post_count: u8, gap: Size) -> TransferList {
   round = random_round(seed, post_count, 12)
-  comparison = Comparison.checked(round, round.own_posts(), search.follow_wishes(round))
-  var list = TransferList.issue(comparison)
+  var list = list_for(round)
   for who in 0..round.teachers.size {
     if who % gap == gap - 1 { _ = list.withdraw(who) }
   }
 
   list
 }
-
-// Returns the lines, without the spaces that line up their columns.
-fn plain_lines(text: Str) -> List<Text> { text.lines().map(line => line.words().list().join(" ")) }
 
 fn expected_line(list: TransferList, who: Size) -> Text {
   round = list.standing.round
@@ -76,8 +70,7 @@ fn printed_with(typed: Str) -> Text {
     }),
   }
 
-  comparison = Comparison.checked(marked, marked.own_posts(), search.follow_wishes(marked))
-  var list = TransferList.issue(comparison), printed = ""
+  var list = list_for(marked), printed = ""
   for who in [0, 2] {
     cancelled = list.withdraw(who)
     printed.add(withdrawal_text(list, who, cancelled) + list_text(list))

@@ -1,9 +1,11 @@
-// Small rounds for the other modules' tests.
+// Small rounds and lists for the other modules' tests, and the helpers that those share.
 import random
+import ./comparison { Comparison }
 import ./roster { Post }
 import ./round { Member, Round }
 import ./search
 import ./staffing { Staffing }
+import ./transfer_list { TransferList }
 
 // Each word of `posts` is a post's id, whose first letter is its school. The subject is Maths,
 // or Hindi if the id ends in h. Each teacher is written as "POST>SCHOOLS", as in "A>CB", from the
@@ -58,4 +60,21 @@ pub fn random_round(
 
 pub fn searched(round: Round) -> Staffing {
   Staffing.checked(round, search.follow_wishes(round)) else panic("the search's answer is unsafe")
+}
+
+// Which methods are run. One that isn't run moves nobody.
+pub type Methods = only_old | only_new | both
+
+pub fn list_for(round: Round, methods: Methods = :only_new) -> TransferList {
+  swapped = if methods is :only_new { round.own_posts() } else { round.swap_again() }
+  circled = if methods is :only_old { round.own_posts() } else { search.follow_wishes(round) }
+  TransferList.issue(Comparison.checked(round, swapped, circled))
+}
+
+// Each picks a teacher. That's enough for everyone in a round of 30 posts to withdraw twice.
+pub type Picks = List<u8> where it.size <= 60
+
+// Returns the lines, without the spaces that line up their columns.
+pub fn plain_lines(text: Str) -> List<Text> {
+  text.lines().map(line => line.words().list().join(" "))
 }

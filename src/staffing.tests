@@ -1,4 +1,4 @@
-import ./samples { random_round, round_of, searched }
+import ./samples { Picks, random_round, round_of, searched }
 
 fn accepts(places: [Size]) -> Bool {
   Staffing.checked(round_of("A B C Bh A2", "A>B B>AC"), places) is not none
@@ -54,9 +54,6 @@ fn model_withdrawals(issued: Staffing, withdrawn: [Size]) -> List<Size> {
 
   places
 }
-
-// That's enough for every teacher in the round to withdraw twice.
-type Picks = List<u8> where it.size <= 60
 
 test "withdrawals in any order match the model" (seed: u64, picks: Picks) {
   issued = searched(random_round(seed, 30, 8))

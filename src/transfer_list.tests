@@ -1,13 +1,7 @@
 import ./cleared { Move }
 import ./groups
 import ./report
-import ./samples { random_round, round_of }
-import ./search
-
-// The old method grants nothing here, so the new list stands.
-fn list_for(round: Round) -> TransferList {
-  TransferList.issue(Comparison.checked(round, round.own_posts(), search.follow_wishes(round)))
-}
+import ./samples { Picks, list_for, random_round, round_of }
 
 test "a cancelled move is put down to the first withdrawal that it depended on" {
   var list = list_for(round_of("A B C D E", "A>B B>C C>D D>E"))
@@ -15,9 +9,6 @@ test "a cancelled move is put down to the first withdrawal that it depended on" 
   expect list.withdrawn == [1, 0, 3]
   expect list.cancelled_by == Map.of_pairs([(0, 1), (1, 1), (2, 3), (3, 3)])
 }
-
-// That's enough for every teacher in the round to withdraw twice.
-type Picks = List<u8> where it.size <= 60
 
 test "a withdrawal cancels a printed circle, or a chain down to its line" (
   seed: u64,
@@ -108,17 +99,17 @@ test "a later offer's moves are checked when they're read" {
 }
 
 // An earlier version saved this, when a subject could have two spellings.
-const earlier_file: [u8] = embed "../test/data/earlier_list.json"
+const earlier_list: [u8] = embed "../test/data/earlier_list.json"
 
 test "a list that an earlier version issued keeps its moves and withdrawals" {
-  list = TransferList.decode(earlier_file)
+  list = TransferList.decode(earlier_list)
   expect list.offered.places == [3, 1] and list.standing.places == [1, 0]
   expect list.cancelled_by == Map.of_pairs([(0, 0), (1, 0)])
-  expect list.encode().bytes == earlier_file
+  expect list.encode().bytes == earlier_list
 }
 
 test "a list that an earlier version issued is never offered again" {
-  var list = TransferList.decode(earlier_file)
+  var list = TransferList.decode(earlier_list)
   expect list.reoffer() fails IssuedEarlier {}
   _ = list.withdraw(1)
   list = TransferList.decode(list.encode())
@@ -126,15 +117,24 @@ test "a list that an earlier version issued is never offered again" {
   expect list.reoffer() fails IssuedEarlier {}
 }
 
-test "a list with any digit changed is refused or printed, and never crashes" {
-  for position, byte in earlier_file {
+// Changes each digit of a file in turn, and returns the lists that aren't refused.
+fn lists_with_a_digit_changed(saved: [u8]) -> List<TransferList> {
+  var lists = List<TransferList>()
+  for position, byte in saved {
     if not byte.is_digit() { continue }
     for digit in "012349".bytes {
-      var contents = copy earlier_file
+      var contents = copy saved
       contents[position] = digit
-      list = TransferList.decode(contents) catch Damaged(_) { continue }
-      expect report.list_text(list).starts_with("2 requests")
+      lists.push(TransferList.decode(contents) catch Damaged(_) { continue })
     }
+  }
+
+  lists
+}
+
+test "a list with any digit changed is refused or printed, and never crashes" {
+  for list in lists_with_a_digit_changed(earlier_list) {
+    expect report.list_text(list).starts_with("2 requests")
   }
 }
 
@@ -143,17 +143,11 @@ test "a list with offers and any digit changed is refused or used, and never cra
   _ = original.withdraw(0)
   expect original.reoffer()
   _ = original.withdraw(1)
-  saved = original.encode().into_bytes()
-  for position, byte in saved {
-    if not byte.is_digit() { continue }
-    for digit in "012349".bytes {
-      var contents = copy saved
-      contents[position] = digit
-      var list = TransferList.decode(contents) catch Damaged(_) { continue }
-      expect report.list_text(list).starts_with("4 requests")
-      if list.reoffer() {
-        expect report.latest_offer_text(list).starts_with("Offer 3: ")
-      }
+  var lists = lists_with_a_digit_changed(original.encode())
+  for edit list in lists {
+    expect report.list_text(list).starts_with("4 requests")
+    if list.reoffer() {
+      expect report.latest_offer_text(list).starts_with("Offer 3: ")
     }
   }
 }
@@ -301,17 +295,12 @@ test "a move that another withdrawal cancelled isn't restored by withdrawing and
 }
 
 test "a list with cleared moves and any digit changed is refused or restored, and never crashes" {
-  saved = offered_after(round_of("A B C D E", "A>B B>A C>E D>E"), [0, 2]).encode().into_bytes()
-  for position, byte in saved {
-    if not byte.is_digit() { continue }
-    for digit in "012349".bytes {
-      var contents = copy saved
-      contents[position] = digit
-      var list = TransferList.decode(contents) catch Damaged(_) { continue }
-      who = list.withdrawn[0]
-      restored = list.reinstate(who) catch Damaged(_) { continue }
-      expect report.reinstatement_text(list, who, restored).count(" -> ") == restored.size
-    }
+  saved = offered_after(round_of("A B C D E", "A>B B>A C>E D>E"), [0, 2]).encode()
+  var lists = lists_with_a_digit_changed(saved)
+  for edit list in lists {
+    who = list.withdrawn[0]
+    restored = list.reinstate(who) catch Damaged(_) { continue }
+    expect report.reinstatement_text(list, who, restored).count(" -> ") == restored.size
   }
 }
 
