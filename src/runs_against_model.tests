@@ -2,6 +2,7 @@
 // list on paper.
 import random
 import ./comparison { Comparison }
+import ./history { Offer }
 import ./report
 import ./round { Member, Round }
 import ./samples { list_for, plain_lines, random_round }
