@@ -1,6 +1,6 @@
 // What a list remembers of its offers after the issue, in order to print them and to restore
 // the moves that they cleared out.
-import ./cleared { Cleared, Move }
+import ./cancelled_moves { CancelledRows, Move }
 import ./comparison { Counts }
 import ./groups { Group }
 
@@ -14,13 +14,13 @@ pub data Offer {
 pub data History {
   offers: List<Offer> = [],
 
-  // For each number that was used before the latest offer, the last teacher in that group, or none
-  // if it had no move left. A group only grows or shrinks at the top, so that teacher identifies
-  // it.
+  // For each group's number, the last teacher in that group, or none if it had no move left. A
+  // group only grows or shrinks at the top, so that teacher identifies it. This is written whenever
+  // rows are cleared out or moves are restored, and newer groups are numbered on from its end.
   group_ends: List<Size?> = [],
 
   // In the order that they were cleared. It's none until this version saves a later offer.
-  cleared: List<Cleared>? = none,
+  cleared: List<CancelledRows>? = none,
 }
 
 pub const first_later_offer = 2  // The issue is offer 1.
@@ -40,16 +40,16 @@ pub fn History.keep_cleared(edit self, is_kept: fn(Move) -> Bool) {
   claim @offers == old @offers
 
   edit kept = @cleared else return
-  for edit cleared in kept { cleared.moves.retain(is_kept) }
-  kept.retain(cleared => not cleared.moves.is_empty())
+  for edit rows in kept { rows.moves.retain(is_kept) }
+  kept.retain(rows => not rows.moves.is_empty())
 }
 
 // Gives these cleared moves the numbers that they had. One of `groups` that ends with such a move
 // takes that move's number, unless it's in use.
 pub fn History.renumber(edit self, restored: Map<Size, Move>, groups: [Group]) {
   var positions = Map<Move, Size>()
-  for cleared in @cleared else [] {
-    for move in cleared.moves { positions[move] = cleared.position }
+  for rows in @cleared else [] {
+    for move in rows.moves { positions[move] = rows.position }
   }
 
   for group in groups {

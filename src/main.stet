@@ -77,7 +77,7 @@ fn mistake_in(file: cli.File, message: Str) -> Failure {
   Failure { cause: :input, message: "{file.text()}: {message}" }
 }
 
-fn run_both_methods(posts_file: cli.File, teachers_file: cli.File) -> Comparison {
+fn compare_sheets(posts_file: cli.File, teachers_file: cli.File) -> Comparison {
   // The round that's checked is the one in these two files.
   claim before roster.read_posts(text) { last read_text(posts_file) returned text }
   claim before roster.read_teachers(text, post_sheet, _) {
@@ -159,7 +159,7 @@ fn issue(posts: cli.File, teachers: cli.File, file: cli.File) -> TransferList {
   claim if succeeds {
     result.withdrawn.is_empty()
       and result.history == History {}
-      and (any run_both_methods(from_posts, from_teachers) returned comparison {
+      and (any compare_sheets(from_posts, from_teachers) returned comparison {
         from_posts == posts and from_teachers == teachers and result.comparison == comparison
       })
       and any io.save_new(path, contents, _) returned _ {
@@ -167,7 +167,7 @@ fn issue(posts: cli.File, teachers: cli.File, file: cli.File) -> TransferList {
       }
   }
 
-  list = TransferList.issue(run_both_methods(posts, teachers))
+  list = TransferList.issue(compare_sheets(posts, teachers))
   io.save_new(file.path(), list.encode()) catch e {
     if e.reason is :exists {
       fail mistake_in(file, "this file exists, so give the new list another name")
@@ -333,7 +333,7 @@ fn run(command: Command) {
   }
 
   output = match command {
-    :compare(posts, teachers) => report.counts_text(run_both_methods(posts, teachers).counts())
+    :compare(posts, teachers) => report.counts_text(compare_sheets(posts, teachers).counts())
     :issue(posts, teachers, file) => report.list_text(issue(posts, teachers, file.list))
     :show(file) => report.list_text(decode_list(file.list, read_text(file.list)))
     :withdraw(teacher, file) => withdraw(teacher, file.list)

@@ -31,13 +31,14 @@ type Search {
   last_region: Size = open_region,
 }
 
-type Move { teacher: Size, job: Size }
+type Departure { teacher: Size, job: Size }
 
 // One teacher's search for one of their choices.
 type Probe {
-  home: Size,                       // the job that they're leaving
-  ahead: Map<Size, Size> = Map(),   // for each job that they can reach, who would move into it
-  behind: Map<Size, Move> = Map(),  // for each job that leads home, the move that makes room there
+  home: Size,                      // the job that they're leaving
+  ahead: Map<Size, Size> = Map(),  // for each job that they can reach, who would move into it
+  // for each job that leads home, the move that makes room there
+  behind: Map<Size, Departure> = Map(),
   new_ahead: Deque<Size> = Deque(),
   new_behind: Deque<Size> = Deque(),
 }
@@ -150,7 +151,7 @@ fn Search.look_behind(self, freed: Size, edit probe: Probe) -> Size? {
     job = @job_of[@places[teacher]]
     if not @options[teacher].has(freed) or not @is_together(job, probe.home) { continue }
     if job == probe.home or probe.behind.has(job) { continue }
-    probe.behind[job] = Move { teacher, job: freed }
+    probe.behind[job] = Departure { teacher, job: freed }
     if probe.ahead.has(job) { return job }
     probe.new_behind.push_back(job)
   }

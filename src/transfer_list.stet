@@ -1,7 +1,9 @@
 // An issued list, and the file that keeps it. The file has all that the list needs, so it doesn't
 // change when the office's sheets do.
 import json { Json }
-import ./cleared { Cleared, Move, choose_moves, depending_on, moves_to_try, waiting_for }
+import ./cancelled_moves {
+  CancelledRows, Move, choose_moves, depending_on, moves_to_try, waiting_for,
+}
 import ./comparison { Comparison }
 import ./dependence { depends_on, is_part_of, stays, takes_post_of }
 import ./groups { Group }
@@ -14,8 +16,11 @@ import ./staffing { Staffing }
 pub type TransferList {
   pub readonly comparison: Comparison,  // at the issue, which is offer 1
   pub readonly history: History?,  // none if a version that couldn't offer again issued the list
-  pub readonly offered: Staffing,  // as the latest offer left it
-  pub readonly standing: Staffing,  // that, less the moves that have been cancelled since
+
+  // Every move that has a row in a group, whether it stands or is cancelled. An offer changes
+  // this, and so does a reinstatement that restores a move which had been cleared out.
+  pub readonly offered: Staffing,
+  pub readonly standing: Staffing,  // that, less the moves that are cancelled
   pub readonly withdrawn: List<Size>,  // in the order that they withdrew, with a move or without
   pub readonly cancelled_by: Map<Size, Size>,  // whose withdrawal cancelled each of those moves
 
@@ -134,8 +139,7 @@ pub fn TransferList.issue(take comparison: Comparison) -> TransferList {
   }
 }
 
-// Returns the group that has each number, with the moves that were cancelled since the latest
-// offer.
+// Returns the group that has each number, with any cancelled rows that it still has.
 pub fn TransferList.numbered_groups(self) -> List<Group?> {
   claim every who in 0..@offered.places.size {
     result.count(slot => slot is some(group) and group.teachers.has(who))
@@ -206,7 +210,7 @@ pub fn TransferList.reoffer(edit self) -> Bool {
 
 // A version without `reinstate` kept none, but its lists still have the issue's moves. Any of those
 // that are found here and haven't been cleared out do no harm, since no move is restored twice.
-fn TransferList.cleared_moves(self) -> List<Cleared> {
+fn TransferList.cleared_rows(self) -> List<CancelledRows> {
   claim if not has_later_offer(@history) { result.is_empty() }
   claim if has_later_offer(@history) and @history?.cleared is some(kept) { result == kept }
 
@@ -215,22 +219,22 @@ fn TransferList.cleared_moves(self) -> List<Cleared> {
 
   issued = @comparison.winning_list()
   withdrawn = Set.of(@withdrawn)
-  var found = List<Cleared>()
+  var found = List<CancelledRows>()
   for position, group in groups.find_groups(issued.round.own_posts(), issued.places) {
-    found.push(Cleared.of(position, group, issued, Map(), withdrawn) else continue)
+    found.push(CancelledRows.of(position, group, issued, Map(), withdrawn) else continue)
   }
 
   found
 }
 
 // Returns the cancelled rows of each group that has any, as they'd be cleared out.
-fn TransferList.cancelled_rows(self) -> List<Cleared> {
+fn TransferList.cancelled_rows(self) -> List<CancelledRows> {
   offer_numbers = (@history else History {}).offer_numbers()
   withdrawn = Set.of(@withdrawn)
-  var found = List<Cleared>()
+  var found = List<CancelledRows>()
   for position, slot in @numbered_groups() {
     group = slot else continue
-    found.push(Cleared.of(position, group, @offered, offer_numbers, withdrawn) else continue)
+    found.push(CancelledRows.of(position, group, @offered, offer_numbers, withdrawn) else continue)
   }
 
   found
@@ -246,14 +250,14 @@ fn TransferList.clear_groups(
   claim history.offers == old history.offers
 
   history.group_ends = @numbered_groups().map(group => (try group).last_teacher())
-  var kept = @cleared_moves(), teachers = Set<Size>()
-  for cleared in @cancelled_rows() {
-    if not is_cleared(cleared.group) { continue }
+  var kept = @cleared_rows(), teachers = Set<Size>()
+  for rows in @cancelled_rows() {
+    if not is_cleared(rows.group) { continue }
 
-    teachers.extend(cleared.moves.map(move => move.who))
-    kept.push(cleared)
-    if not @standing.is_moved(cleared.group.last_teacher()) {
-      history.group_ends[cleared.position] = none
+    teachers.extend(rows.moves.map(move => move.who))
+    kept.push(rows)
+    if not @standing.is_moved(rows.group.last_teacher()) {
+      history.group_ends[rows.position] = none
     }
   }
 
@@ -372,7 +376,7 @@ pub fn TransferList.reinstate(edit self, who: Size) -> List<Size> {
   }
 
   // With no cleared move to restore, it's as if the teacher had never withdrawn.
-  claim if (old @recent else []).has(who) or (old self).cleared_moves().is_empty() {
+  claim if (old @recent else []).has(who) or (old self).cleared_rows().is_empty() {
     succeeds
       and @offered == old @offered
       and @history == old @history
@@ -380,7 +384,7 @@ pub fn TransferList.reinstate(edit self, who: Size) -> List<Size> {
   }
 
   before = copy @standing.places
-  if @cleared_moves().is_empty() or @is_recent(who) {
+  if @cleared_rows().is_empty() or @is_recent(who) {
     recent = @recent.map(teachers => teachers.filter(other => other != who))
     @replay(@offered, @withdrawn.filter(other => other != who))
     @recent = recent
@@ -399,9 +403,9 @@ fn TransferList.is_recent(self, who: Size) -> Bool {
   if @recent is some(recent) { return recent.has(who) }
   if @withdrawn.last() != who or @is_as_offered() { return false }
 
-  kept = @cleared_moves()
+  kept = @cleared_rows()
   dependent = depending_on(kept, Set.of(@withdrawn.filter(other => other != who)))
-  kept.all(cleared => cleared.moves.all(move => dependent.has(move)))
+  kept.all(rows => rows.moves.all(move => dependent.has(move)))
 }
 
 // Nothing is cancelled, and as many teachers are asking to move as the latest offer turned down.
@@ -418,15 +422,15 @@ fn TransferList.reinstate_with_cleared(edit self, who: Size) {
   claim is_reinstatement(old self, self, who)
 
   before = copy @standing
-  kept = @cleared_moves()
+  kept = @cleared_rows()
   cancelled = kept + @cancelled_rows()
   @replay(@offered, @withdrawn.filter(other => other != who))
 
   var history = @history else panic("only a later offer clears a move")
-  for cleared in kept {
-    if cleared.position >= history.group_ends.size
-        or cleared.group.teachers.is_empty()
-        or cleared.moves.any(move => move.who >= before.places.size) {
+  for rows in kept {
+    if rows.position >= history.group_ends.size
+        or rows.group.teachers.is_empty()
+        or rows.moves.any(move => move.who >= before.places.size) {
       fail Damaged { reason: "it has a cancelled move that isn't there" }
     }
   }
@@ -436,7 +440,7 @@ fn TransferList.reinstate_with_cleared(edit self, who: Size) {
   withdrawn = Set.of(@withdrawn)
   @restore_moves(moves_to_try(cancelled, who, withdrawn, before))
 
-  waiting = waiting_for(@cleared_moves() + @cancelled_rows(), withdrawn, @standing)
+  waiting = waiting_for(@cleared_rows() + @cancelled_rows(), withdrawn, @standing)
   if edit @history is some(restored) { restored.keep_cleared(move => waiting.has(move)) }
   @recent = []
 }

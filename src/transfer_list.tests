@@ -1,4 +1,4 @@
-import ./cleared { Move }
+import ./cancelled_moves { Move }
 import ./groups
 import ./report
 import ./samples { Picks, list_for, random_round, round_of }

@@ -1,12 +1,14 @@
-// The cancelled moves that were cleared out of a list's groups. Each is kept for as long as it's
-// waiting for a teacher who has withdrawn, since that may be taken back.
+// The moves that withdrawals have cancelled, and which of them come back when one is taken back. A
+// cancelled move first keeps its row in its group. Once that's cleared out, the list's history
+// keeps the move for as long as it's waiting for a teacher who has withdrawn.
 import ./dependence { stays }
 import ./groups { Group }
 import ./staffing { Staffing }
 
 pub data Move { who: Size, post: Size, offer: Int }
 
-pub data Cleared {
+// One group's cancelled moves, whether or not they've been cleared out of it.
+pub data CancelledRows {
   position: Size,     // the group's number, less one
   group: Group,       // as it was, with any moves that stood
   moves: List<Move>,  // those that were cancelled, and are still kept
@@ -15,35 +17,39 @@ pub data Cleared {
 const issue_number = 1
 
 // Returns none if these withdrawals cancel nothing in the group.
-pub fn Cleared.of(
+pub fn CancelledRows.of(
   position: Size,
   group: Group,
   offered: Staffing,
   offer_numbers: Map<Size, Int>,
   withdrawn: Set<Size>,
-) -> Cleared? {
+) -> CancelledRows? {
   moves = group.teachers[..cancelled_count(group, withdrawn)].map(who => Move {
     who,
     post: offered.places[who],
     offer: offer_numbers.get(who) else issue_number,
   })
 
-  if moves.is_empty() { none } else { Cleared { position, group, moves } }
+  if moves.is_empty() { none } else { CancelledRows { position, group, moves } }
 }
 
 // Returns the moves that depended on one of these teachers, in the groups that they were in.
-pub fn depending_on(cancelled: [Cleared], teachers: Set<Size>) -> Set<Move> {
-  Set.of(cancelled.flat_map(cleared => {
-    behind = Set.of(cleared.group.teachers[..cancelled_count(cleared.group, teachers)])
-    cleared.moves.filter(move => behind.has(move.who))
+pub fn depending_on(cancelled: [CancelledRows], teachers: Set<Size>) -> Set<Move> {
+  Set.of(cancelled.flat_map(rows => {
+    behind = Set.of(rows.group.teachers[..cancelled_count(rows.group, teachers)])
+    rows.moves.filter(move => behind.has(move.who))
   }))
 }
 
 // A move is waiting for a teacher if it depended on them, or if it's to a post that a waiting move
 // would free.
-pub fn waiting_for(cancelled: [Cleared], teachers: Set<Size>, standing: Staffing) -> Set<Move> {
+pub fn waiting_for(
+  cancelled: [CancelledRows],
+  teachers: Set<Size>,
+  standing: Staffing,
+) -> Set<Move> {
   var arriving = cancelled
-    .flat_map(cleared => cleared.moves.filter(move => not standing.is_moved(move.who)))
+    .flat_map(rows => rows.moves.filter(move => not standing.is_moved(move.who)))
     .group_by(move => move.post)
   var waiting = depending_on(cancelled, teachers)
   var unseen = waiting.keys()
@@ -61,7 +67,7 @@ pub fn waiting_for(cancelled: [Cleared], teachers: Set<Size>, standing: Staffing
 // nobody who's still withdrawn, and then the others that were waiting for `who`. Among each, a
 // later group in `cancelled` comes first.
 pub fn moves_to_try(
-  cancelled: [Cleared],
+  cancelled: [CancelledRows],
   who: Size,
   still_withdrawn: Set<Size>,
   standing: Staffing,
@@ -71,7 +77,7 @@ pub fn moves_to_try(
   dependent = depending_on(cancelled, still_withdrawn)
   waiting = waiting_for(cancelled, Set.of([who]), standing)
   moves = cancelled.reversed()
-    .flat_map(cleared => copy cleared.moves)
+    .flat_map(rows => copy rows.moves)
     .filter(move => not still_withdrawn.has(move.who))
   moves.filter(move => not dependent.has(move))
     + moves.filter(move => dependent.has(move) and waiting.has(move))
