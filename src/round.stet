@@ -14,10 +14,17 @@ pub data Member {
 // The most senior teacher is first. Other modules name posts and teachers by their positions here.
 pub data Round { posts: List<Post>, teachers: List<Member> }
 
+// One subject at one school. The posts in a job are equally good to a teacher.
+pub data Job { school: Text, subject: Text }
+
 // The old module's answer makes no sense, so nothing can be built on it.
 pub data WrongAnswer { about: Text }
 
 pub fn Round.own_posts(self) -> List<Size> { @teachers.map(teacher => teacher.own_post) }
+
+pub fn Round.job_of(self, post: Size) -> Job {
+  Job { school: @posts[post].school, subject: @posts[post].subject }
+}
 
 pub fn Round.request_count(self) -> Int {
   @teachers.count(teacher => not teacher.wishes.is_empty())

@@ -8,11 +8,11 @@
 // Two things keep each search from visiting the whole network. It works from both ends, until they
 // meet. And when it fails, the side that ran out is fenced off as a region, which later searches
 // neither enter nor leave.
-import ./round { Round }
+import ./round { Job, Round }
 import ./untangle
 
-// The posts in one subject at one school, which are equally good to a teacher.
-type Job {
+// What the search knows about one job.
+type JobState {
   posts: List<Size> = [],
   applicants: List<Size> = [],  // the teachers who would accept it, or once would have
 
@@ -23,7 +23,7 @@ type Job {
 const open_region = 0  // the only one that can have vacancies
 
 type Search {
-  jobs: List<Job>,
+  jobs: List<JobState>,       // The search names a job by its position here.
   job_of: List<Size>,         // each post's job
   options: List<List<Size>>,  // the jobs that each teacher would still accept
   places: List<Size>,         // each teacher's post so far
@@ -48,7 +48,7 @@ pub fn follow_wishes(round: Round, freed: [Size] = []) -> List<Size> {
   job_of = number_jobs(round)
   choices = list_choices(round, job_of)
   var search = Search {
-    jobs: List.filled((job_of.max() else -1) + 1, Job {}),
+    jobs: List.filled((job_of.max() else -1) + 1, JobState {}),
     job_of,
     options: choices.map(ranked => ranked.flat_map(jobs => copy jobs)),
     places: round.own_posts(),
@@ -67,8 +67,8 @@ pub fn follow_wishes(round: Round, freed: [Size] = []) -> List<Size> {
 }
 
 fn number_jobs(round: Round) -> List<Size> {
-  var numbers = Map<(Text, Text), Size>()
-  round.posts.map(post => numbers.get_or_insert((post.school, post.subject), numbers.size))
+  var numbers = Map<Job, Size>()
+  List.filled_by(round.posts.size, post => numbers.get_or_insert(round.job_of(post), numbers.size))
 }
 
 // For each teacher, the jobs that suit them at each school that they requested, best school first.

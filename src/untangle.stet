@@ -1,18 +1,12 @@
 // A withdrawal can cancel a whole group, so groups should be short. Posts with the same school and
 // subject are equally good to a teacher, and the right choice among them can split a group in two.
 import ./groups
-import ./round { Round }
-
-type Job = (Text, Text)
-
-fn job_of(round: Round, place: Size) -> Job {
-  (round.posts[place].school, round.posts[place].subject)
-}
+import ./round { Job, Round }
 
 spec fn has_job(round: Round, place: Int, job: Job) -> Bool {
   0 <= place < round.posts.size
-    and round.posts[place].school == job.0
-    and round.posts[place].subject == job.1
+    and round.posts[place].school == job.school
+    and round.posts[place].subject == job.subject
 }
 
 // Everyone has the same school and subject in both.
@@ -50,7 +44,7 @@ fn use_idle_vacancies(round: Round, freed: [Size], edit places: List<Size>) {
   var idle = Map<Job, List<Size>>()
   for place in 0..round.posts.size {
     if not held.has(place) and not filled.has(place) {
-      idle.get_or_insert(job_of(round, place), []).push(place)
+      idle.get_or_insert(round.job_of(place), []).push(place)
     }
   }
 
@@ -60,7 +54,7 @@ fn use_idle_vacancies(round: Round, freed: [Size], edit places: List<Size>) {
     }
 
     if places[who] == teacher.own_post or not held.has(places[who]) { continue }
-    edit vacancies = idle.get(job_of(round, places[who])) else continue
+    edit vacancies = idle.get(round.job_of(places[who])) else continue
     places[who] = vacancies.pop() else continue
   }
 }
@@ -76,7 +70,7 @@ fn split_at_repeats(round: Round, group: [Size], edit places: List<Size>) {
       teacher < places.size and has_job(round, places[teacher], job)
     }
 
-    job = job_of(round, places[who])
+    job = round.job_of(places[who])
     earlier = going_to.get(job) else {
       going_to[job] = who
       path.push(who)
@@ -85,7 +79,7 @@ fn split_at_repeats(round: Round, group: [Size], edit places: List<Size>) {
 
     while path.last() is some(last) and last != earlier {
       _ = path.pop()
-      _ = going_to.swap_remove(job_of(round, places[last]))
+      _ = going_to.swap_remove(round.job_of(places[last]))
     }
 
     places.swap(earlier, who)
