@@ -11,6 +11,19 @@ pub data Offer {
   moved: List<Size>,
 }
 
+// Something that a list only records once it has a later offer.
+pub type Recorded<T> =
+  | not_yet  // There has been no later offer.
+  | lacking  // There has, but the version that made it didn't record this.
+  | kept(List<T>)
+
+pub fn Recorded.items(self) -> [T] {
+  match self {
+    :kept(items) => items
+    :not_yet | :lacking => []
+  }
+}
+
 pub data History {
   offers: List<Offer> = [],
 
@@ -19,11 +32,13 @@ pub data History {
   // rows are cleared out or moves are restored, and newer groups are numbered on from its end.
   group_ends: List<Size?> = [],
 
-  // In the order that they were cleared. It's none until this version saves a later offer.
-  cleared: List<CancelledRows>? = none,
+  cleared: Recorded<CancelledRows> = :not_yet,  // in the order that they were cleared out
+  predates_offers: Bool = false,  // whether a version without `reoffer` issued the list
 }
 
 pub const first_later_offer = 2  // The issue is offer 1.
+
+pub fn History.has_later_offer(self) -> Bool { not @offers.is_empty() }
 
 // For each teacher whose latest move is from a later offer, that offer's number.
 pub fn History.offer_numbers(self) -> Map<Size, Int> {
@@ -39,7 +54,7 @@ pub fn History.offer_numbers(self) -> Map<Size, Int> {
 pub fn History.keep_cleared(edit self, is_kept: fn(Move) -> Bool) {
   claim @offers == old @offers
 
-  edit kept = @cleared else return
+  :kept(kept) = edit @cleared else return
   for edit rows in kept { rows.moves.retain(is_kept) }
   kept.retain(rows => not rows.moves.is_empty())
 }
@@ -48,7 +63,7 @@ pub fn History.keep_cleared(edit self, is_kept: fn(Move) -> Bool) {
 // takes that move's number, unless it's in use.
 pub fn History.renumber(edit self, restored: Map<Size, Move>, groups: [Group]) {
   var positions = Map<Move, Size>()
-  for rows in @cleared else [] {
+  for rows in @cleared.items() {
     for move in rows.moves { positions[move] = rows.position }
   }
 

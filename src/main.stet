@@ -277,7 +277,7 @@ spec fn records_offer(before: [u8], after: [u8], comparison: Comparison) -> Bool
     any now: TransferList {
       is_file_of(before, was)
         and is_file_of(after, now)
-        and was.history is not none
+        and not was.history.predates_offers
         and disturbs_nobody(was, now)
         and adds_winner(was, now, comparison)
     }

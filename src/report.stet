@@ -2,7 +2,7 @@
 import unicode
 import ./comparison { Counts, Method, Score }
 import ./groups { Group }
-import ./history { History, Offer, first_later_offer }
+import ./history { Offer, first_later_offer }
 import ./staffing { Staffing }
 import ./transfer_list { TransferList }
 
@@ -29,13 +29,12 @@ fn method_row(method: Method, score: Score) -> List<Text> {
 }
 
 pub fn list_text(list: TransferList) -> Text {
-  history = list.history else History {}
   var text = counts_text(list.comparison.counts())
-  for index, offer in history.offers { text.add("\n{offer_counts_text(index, offer)}") }
+  for index, offer in list.history.offers { text.add("\n{offer_counts_text(index, offer)}") }
   granted = list.standing.granted()
   if not list.cancelled_by.is_empty() {
     text.add("After withdrawals: {tally(list)}.\n")
-  } else if history.offers.last() is some(latest) and latest.total != granted {
+  } else if list.history.offers.last() is some(latest) and latest.total != granted {
     text.add("After reinstatements: {granted} granted.\n")
   }
 
@@ -62,7 +61,7 @@ pub fn list_text(list: TransferList) -> Text {
 pub const no_offer_text = "No more moves can be granted.\n"
 
 pub fn latest_offer_text(list: TransferList) -> Text {
-  offers = (list.history else History {}).offers
+  offers = list.history.offers
   latest = offers.last() else panic("an offer was just made")
   moved = Set.of(latest.moved)
   gained = groups_text(list, group => group.teachers.any(who => moved.has(who)))
@@ -74,7 +73,7 @@ fn offer_counts_text(index: Int, offer: Offer) -> Text {
 }
 
 fn groups_text(list: TransferList, is_shown: fn(Group) -> Bool) -> Text {
-  offer_numbers = (list.history else History {}).offer_numbers()
+  offer_numbers = list.history.offer_numbers()
   withdrawn = Set.of(list.withdrawn)
   var text = ""
   for index, numbered in list.numbered_groups() {
@@ -118,7 +117,7 @@ fn safe_line(text: Str) -> Text { unicode.format_table([[text]], []) }
 fn restored_text(list: TransferList, restored: Set<Size>) -> Text {
   if restored.is_empty() { return "No move is restored.\n" }
 
-  offer_numbers = (list.history else History {}).offer_numbers()
+  offer_numbers = list.history.offer_numbers()
   rows = list.numbered_groups()
     .flat_map(group => group?.teachers else [])
     .filter(who => restored.has(who))

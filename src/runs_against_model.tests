@@ -388,7 +388,8 @@ test "runs of offers and withdrawals match the model" {
   var offers = List<Offer>()
   for seed in 0..300 {
     list = expect_model(u64(seed), seed % 60, 3 + seed % 7)
-    offers.extend((list.history else panic("the list is new")).offers)
+    expect not list.history.predates_offers
+    offers.extend(list.history.offers)
   }
 
   // The runs are busy enough to show something.

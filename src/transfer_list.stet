@@ -10,7 +10,7 @@ import ./cancelled_moves {
 import ./comparison { Comparison }
 import ./dependence { depends_on, is_part_of, stays, takes_post_of }
 import ./groups { Group }
-import ./history { History, Offer }
+import ./history { History, Offer, Recorded }
 import ./offer { is_round_after }
 import ./roster { Post, Teacher }
 import ./round { Round, is_of_sheets }
@@ -18,7 +18,7 @@ import ./staffing { Staffing }
 
 pub type TransferList {
   pub readonly comparison: Comparison,  // at the issue, which is offer 1
-  pub readonly history: History?,  // none if a version that couldn't offer again issued the list
+  pub readonly history: History,
 
   // Every move that has a row in a group, whether it stands or is cancelled. An offer changes
   // this, and so does a reinstatement that restores a move which had been cleared out.
@@ -28,19 +28,16 @@ pub type TransferList {
   pub readonly cancelled_by: Map<Size, Size>,  // whose withdrawal cancelled each of those moves
 
   // Those who have withdrawn since the latest offer, or since an older withdrawal was last taken
-  // back. It's none until there's a later offer, and in a list that an earlier version saved.
-  pub readonly recent: List<Size>?,
+  // back.
+  pub readonly recent: Recorded<Size>,
 }
   claim @offered.round == @comparison.swaps.round
-  claim has_later_offer(@history) or @offered == @comparison.winning_list()
+  claim @history.has_later_offer() or @offered == @comparison.winning_list()
   claim is_outcome(@offered, @withdrawn, @standing, @cancelled_by)
   claim are_possible(@offered, @withdrawn)
   claim every who in @withdrawn { stays(@standing, who) }
-  claim every who in @recent else [] { @withdrawn.has(who) }
-
-fn has_later_offer(history: History?) -> Bool {
-  history is some(kept) and not kept.offers.is_empty()
-}
+  claim every who in @recent.items() { @withdrawn.has(who) }
+  claim is_known_form(@history, @recent)
 
 // A move is cancelled by the first withdrawal that it depends on. Every other move stands as
 // offered.
@@ -121,7 +118,7 @@ pub fn TransferList.issue(take comparison: Comparison) -> TransferList {
     standing: offered,
     withdrawn: [],
     cancelled_by: Map(),
-    recent: none,
+    recent: :not_yet,
   }
 }
 
@@ -133,5 +130,5 @@ pub fn TransferList.numbered_groups(self) -> List<Group?> {
   }
 
   found = groups.find_groups(@offered.round.own_posts(), @offered.places)
-  (@history else History {}).number_groups(found)
+  @history.number_groups(found)
 }

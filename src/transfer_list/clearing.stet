@@ -4,7 +4,7 @@ part of transfer_list
 
 // Returns the cancelled rows of each group that has any, as they'd be cleared out.
 fn TransferList.cancelled_rows(self) -> List<CancelledRows> {
-  offer_numbers = (@history else History {}).offer_numbers()
+  offer_numbers = @history.offer_numbers()
   withdrawn = Set.of(@withdrawn)
   var found = List<CancelledRows>()
   for position, slot in @numbered_groups() {
@@ -15,23 +15,14 @@ fn TransferList.cancelled_rows(self) -> List<CancelledRows> {
   found
 }
 
-// A version without `reinstate` kept none, but its lists still have the issue's moves. Any of those
-// that are found here and haven't been cleared out do no harm, since no move is restored twice.
+// Returns the rows that have been cleared out and are still kept. Only a later offer clears the
+// first of them.
 fn TransferList.cleared_rows(self) -> List<CancelledRows> {
-  claim if not has_later_offer(@history) { result.is_empty() }
-  claim if has_later_offer(@history) and @history?.cleared is some(kept) { result == kept }
+  claim if not @history.has_later_offer() { result.is_empty() }
+  claim if @history.has_later_offer() and @history.cleared is :kept(kept) { result == kept }
 
-  if not has_later_offer(@history) { return [] }
-  if @history?.cleared is some(kept) { return kept }
-
-  issued = @comparison.winning_list()
-  withdrawn = Set.of(@withdrawn)
-  var found = List<CancelledRows>()
-  for position, group in groups.find_groups(issued.round.own_posts(), issued.places) {
-    found.push(CancelledRows.of(position, group, issued, Map(), withdrawn) else continue)
-  }
-
-  found
+  if not @history.has_later_offer() { return [] }
+  if @history.cleared is :lacking { @guess_cleared_rows() } else { @history.cleared.items() }
 }
 
 // Records every group's number, and keeps the cancelled moves of those that are to be cleared out.
@@ -55,6 +46,6 @@ fn TransferList.clear_groups(
     }
   }
 
-  history.cleared = kept
+  history.cleared = :kept(kept)
   teachers
 }

@@ -83,3 +83,21 @@ test "moves that an earlier version left out don't come back by withdrawing and 
   expect list.withdraw(3) == [] and list.reinstate(3) == [] and report.list_text(list) == before
   expect list.reinstate(2) == [0, 2, 3]
 }
+
+test "each form of file says what it lacks" {
+  round = round_of("A B C", "A>C B>C")
+  issued = TransferList.decode(list_for(round).encode())
+  expect not issued.history.predates_offers
+  expect TransferList.decode(earlier_list).history.predates_offers
+  expect issued.history.cleared is :not_yet and issued.recent is :not_yet
+
+  offered = offered_after(round, [0])
+  expect offered.history.cleared is :kept(_) and offered.recent is :kept(_)
+  expect without_recent(offered).history.cleared is :kept(_)
+  expect without_recent(offered).recent is :lacking
+
+  var oldest = without_cleared_moves(offered)
+  expect oldest.history.cleared is :lacking and oldest.recent is :lacking
+  _ = oldest.withdraw(1)
+  expect oldest.history.cleared is :lacking and oldest.recent == :kept([1])
+}

@@ -26,7 +26,7 @@ pub fn TransferList.reoffer(edit self) -> Bool {
   claim disturbs_nobody(old self, self)
   claim if fails or not result { self == old self }
   claim if succeeds and result { @offered == @standing and @cancelled_by.is_empty() }
-  claim if old @history is none { fails IssuedEarlier }
+  claim if old @history.predates_offers { fails IssuedEarlier }
   claim if succeeds {
     any offer.run_both_methods(_, _) returned comparison {
       adds_winner(old self, self, comparison)
@@ -34,11 +34,13 @@ pub fn TransferList.reoffer(edit self) -> Bool {
     }
   }
 
-  var history = @history else fail IssuedEarlier {}
+  if @history.predates_offers { fail IssuedEarlier {} }
+
   comparison = offer.run_both_methods(@standing, @withdrawn)
   added = comparison.winning_list()
   if added.granted() == 0 { return false }
 
+  var history = copy @history
   _ = @clear_groups(edit history, _ => true)
   spec before = @standing
   @standing.add_moves(added)
@@ -58,6 +60,6 @@ pub fn TransferList.reoffer(edit self) -> Bool {
   @history = history
   @offered = @standing
   @cancelled_by = Map()
-  @recent = []
+  @recent = :kept([])
   true
 }

@@ -30,7 +30,7 @@ test "an offer keeps the moves that it clears out, with their groups and offers"
     expect list.reoffer()
   }
 
-  kept = list.history?.cleared else panic("there was an offer")
+  kept = list.history.cleared.items()
   expect kept.map(each => each.position) == [0, 1]
   expect kept[0].moves == [Move { who: 0, post: 3, offer: 1 }, Move { who: 3, post: 0, offer: 1 }]
   expect kept[1].moves == [Move { who: 1, post: 3, offer: 2 }, Move { who: 3, post: 1, offer: 2 }]

@@ -12,10 +12,12 @@ pub spec fn is_reinstatement(was: TransferList, now: TransferList, who: Int) -> 
   now.comparison == was.comparison
     and now.withdrawn == was.withdrawn.filter(other => other != who)
     and keeps_moves(was.standing, now.standing)
-    and offer_count(now.history) == offer_count(was.history)
+    and adds_no_offer(was.history, now.history)
 }
 
-spec fn offer_count(history: History?) -> Int? { history?.offers.size }
+spec fn adds_no_offer(was: History, now: History) -> Bool {
+  now.offers.size == was.offers.size and now.predates_offers == was.predates_offers
+}
 
 // Takes back a withdrawal, and returns the teachers whose moves that restores.
 pub fn TransferList.reinstate(edit self, who: Size) -> List<Size> {
@@ -29,16 +31,17 @@ pub fn TransferList.reinstate(edit self, who: Size) -> List<Size> {
   }
 
   // With no cleared move to restore, it's as if the teacher had never withdrawn.
-  claim if (old @recent else []).has(who) or (old self).cleared_rows().is_empty() {
-    succeeds
-      and @offered == old @offered
-      and @history == old @history
-      and @recent == (old @recent).map(recent => recent.filter(other => other != who))
+  claim if (old @recent).items().has(who) or (old self).cleared_rows().is_empty() {
+    succeeds and @offered == old @offered and @history == old @history and match old @recent {
+      :kept(recent) => @recent == :kept(recent.filter(other => other != who))
+      :not_yet | :lacking => @recent == old @recent
+    }
   }
 
   before = copy @standing.places
   if @cleared_rows().is_empty() or @is_recent(who) {
-    recent = @recent.map(teachers => teachers.filter(other => other != who))
+    var recent = copy @recent
+    if edit recent is :kept(teachers) { teachers.retain(other => other != who) }
     @replay(@offered, @withdrawn.filter(other => other != who))
     @recent = recent
   } else {
@@ -50,9 +53,13 @@ pub fn TransferList.reinstate(edit self, who: Size) -> List<Size> {
     .filter(teacher => @standing.places[teacher] != before[teacher])
 }
 
+fn TransferList.is_recent(self, who: Size) -> Bool {
+  if @recent is :lacking { @guess_is_recent(who) } else { @recent.items().has(who) }
+}
+
 // Restores the rows that depend on no other withdrawal, and then any other moves that can be made.
 fn TransferList.reinstate_with_cleared(edit self, who: Size) {
-  proved require has_later_offer(@history)
+  proved require @history.has_later_offer()
 
   claim is_reinstatement(old self, self, who)
 
@@ -61,37 +68,35 @@ fn TransferList.reinstate_with_cleared(edit self, who: Size) {
   cancelled = kept + @cancelled_rows()
   @replay(@offered, @withdrawn.filter(other => other != who))
 
-  var history = @history else panic("only a later offer clears a move")
   for rows in kept {
-    if rows.position >= history.group_ends.size
+    if rows.position >= @history.group_ends.size
         or rows.group.teachers.is_empty()
         or rows.moves.any(move => move.who >= before.places.size) {
       fail Damaged { reason: "it has a cancelled move that isn't there" }
     }
   }
 
-  history.cleared = kept
-  @history = history
+  @history.cleared = :kept(kept)
   withdrawn = Set.of(@withdrawn)
   @restore_moves(moves_to_try(cancelled, who, withdrawn, before))
 
   waiting = waiting_for(@cleared_rows() + @cancelled_rows(), withdrawn, @standing)
-  if edit @history is some(restored) { restored.keep_cleared(move => waiting.has(move)) }
-  @recent = []
+  @history.keep_cleared(move => waiting.has(move))
+  @recent = :kept([])
 }
 
 // Restores those of these cancelled moves that disturb no standing move.
 fn TransferList.restore_moves(edit self, moves: [Move]) {
-  proved require has_later_offer(@history)
+  proved require @history.has_later_offer()
 
   claim @comparison == old @comparison and @withdrawn == old @withdrawn
-  claim keeps_moves(old @standing, @standing) and offer_count(@history) == offer_count(old @history)
+  claim keeps_moves(old @standing, @standing) and adds_no_offer(old @history, @history)
 
   restored = choose_moves(moves, @standing)
   if restored.is_empty() { return }
 
   // A cancelled row that has the teacher or the post of a restored move has to make way for it.
-  var history = @history else panic("only a later offer clears a move")
+  var history = copy @history
   posts = Set.of(restored.map((_, move) => move.post))
   making_way = @clear_groups(edit history, group => {
     group.teachers.any(who => restored.has(who) or posts.has(@offered.places[who]))
@@ -121,12 +126,12 @@ pub fn withdrawal_is_undone(list: TransferList, who: Size) -> Bool {
   var undone = copy list
   _ = undone.withdraw(who)
   prove undone.withdrawn.filter(other => other != who) == list.withdrawn
-  spec recent = list.recent else []
+  spec recent = list.recent.items()
   prove not recent.has(who)
   prove (recent + [who]).filter(other => other != who) == recent
   _ = undone.reinstate(who)
   var expected = copy list
-  if has_later_offer(list.history) and list.recent is none { expected.recent = [] }
+  if list.recent is :lacking { expected.recent = :kept([]) }
   prove saved_form(undone) == saved_form(expected)
   undone == expected
 }

@@ -85,11 +85,11 @@ test "moves from two offers are restored as a circle, which takes its last move'
 test "a withdrawal is recent until there's an offer, or an older one is taken back" {
   var list = offered_after(round_of("A B C D E F G", "A>B B>C D>F E>F G>F"), [0, 2])
   for who in [1, 3, 4] { _ = list.withdraw(who) }
-  expect list.recent == [1, 3, 4] and TransferList.decode(list.encode()) == list
-  expect list.reinstate(4) == [] and list.recent == [1, 3]
+  expect list.recent == :kept([1, 3, 4]) and TransferList.decode(list.encode()) == list
+  expect list.reinstate(4) == [] and list.recent == :kept([1, 3])
 
   if each(false, true) { expect list.reoffer() } else { _ = list.reinstate(0) }
-  expect list.recent == []
+  expect list.recent == :kept([])
 }
 
 test "a circle's moves come back as they can be made, whoever withdrew first" {

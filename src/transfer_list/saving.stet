@@ -2,14 +2,21 @@
 // office's sheets do.
 part of transfer_list
 
+// earlier_versions.stet says which files leave out which fields.
 data Saved {
   round: Round,
   swapped: List<Size>,
   circled: List<Size>,
   withdrawn: List<Size> = [],
-  history: History? = none,
+  history: SavedHistory? = none,
   offered: List<Size>? = none,  // none until there's a later offer
   recent: List<Size>? = none,
+}
+
+data SavedHistory {
+  offers: List<Offer> = [],
+  group_ends: List<Size?> = [],
+  cleared: List<CancelledRows>? = none,
 }
 
 Saved is Json { is_saved = true }
@@ -22,9 +29,17 @@ spec fn saved_form(list: TransferList) -> Saved {
     swapped: list.comparison.swaps.places,
     circled: list.comparison.circles.places,
     withdrawn: list.withdrawn,
-    history: list.history,
-    offered: if has_later_offer(list.history) { list.offered.places } else { none },
-    recent: list.recent,
+    history: if list.history.predates_offers {
+      none
+    } else {
+      SavedHistory {
+        offers: list.history.offers,
+        group_ends: list.history.group_ends,
+        cleared: if list.history.cleared is :kept(cleared) { cleared } else { none },
+      }
+    },
+    offered: if list.history.has_later_offer() { list.offered.places } else { none },
+    recent: if list.recent is :kept(recent) { recent } else { none },
   }
 }
 
@@ -42,10 +57,24 @@ pub fn TransferList.encode(self) -> Text {
     swapped: @comparison.swaps.places,
     circled: @comparison.circles.places,
     withdrawn: @withdrawn,
-    history: @history,
-    offered: if has_later_offer(@history) { @offered.places } else { none },
-    recent: @recent,
+    history: history_to_save(@history),
+    offered: if @history.has_later_offer() { @offered.places } else { none },
+    recent: field_to_save(@recent),
   }) + "\n"
+}
+
+fn history_to_save(history: History) -> SavedHistory? {
+  if history.predates_offers { return none }
+
+  SavedHistory {
+    offers: history.offers,
+    group_ends: history.group_ends,
+    cleared: field_to_save(history.cleared),
+  }
+}
+
+fn field_to_save<T: Copy>(recorded: Recorded<T>) -> List<T>? {
+  if recorded is :kept(items) { items } else { none }
 }
 
 pub fn TransferList.decode(contents: [u8]) -> TransferList {
@@ -68,7 +97,8 @@ fn restore(saved: Saved) -> TransferList {
     fail Damaged { reason: "its moves break a rule" }
   }
 
-  if has_later_offer(saved.history) == (saved.offered is none) {
+  history = read_history(saved.history)
+  if history.has_later_offer() == (saved.offered is none) {
     fail Damaged { reason: "its offers don't match its moves" }
   }
 
@@ -80,18 +110,18 @@ fn restore(saved: Saved) -> TransferList {
 
   var list = TransferList {
     comparison,
-    history: saved.history,
+    history,
     offered,
     standing: offered,
     withdrawn: [],
     cancelled_by: Map(),
-    recent: none,
+    recent: :kept([]),
   }
 
   // Those who withdrew before the latest offer have no move in it, so they cancel nothing here.
   for done, who in saved.withdrawn {
     invariant saved_form(list)
-      == Saved { ..saved, withdrawn: saved.withdrawn[..done], recent: list.recent }
+      == Saved { ..saved, withdrawn: saved.withdrawn[..done], recent: saved_form(list).recent }
 
     if who >= saved.round.teachers.size or list.withdrawn.has(who) {
       fail Damaged { reason: "it has a withdrawal from a move that isn't there" }
@@ -104,8 +134,20 @@ fn restore(saved: Saved) -> TransferList {
     fail Damaged { reason: "it has a withdrawal from a move that isn't there" }
   }
 
-  list.recent = saved.recent
+  list.recent = read_field(saved.recent, list.history.has_later_offer())
   list
+}
+
+fn read_history(saved: SavedHistory?) -> History {
+  SavedHistory { offers, group_ends, cleared } = saved else return History { predates_offers: true }
+  History { offers, group_ends, cleared: read_field(cleared, not offers.is_empty()) }
+}
+
+fn read_field<T: Copy>(field: List<T>?, has_later_offer: Bool) -> Recorded<T> {
+  match field {
+    some(items) => :kept(items)
+    none => if has_later_offer { :lacking } else { :not_yet }
+  }
 }
 
 // What's saved settles the rest of a list.

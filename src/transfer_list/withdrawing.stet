@@ -12,10 +12,10 @@ pub fn TransferList.withdraw(edit self, who: Size) -> List<Size> {
   claim @withdrawn
     == if (old @withdrawn).has(who) { old @withdrawn } else { old @withdrawn + [who] }
   claim @recent
-    == if (old @withdrawn).has(who) or not has_later_offer(@history) {
+    == if (old @withdrawn).has(who) or not @history.has_later_offer() {
       old @recent
     } else {
-      (old @recent else []) + [who]
+      :kept((old @recent).items() + [who])
     }
 
   claim if result.is_empty() {
@@ -69,7 +69,7 @@ pub fn TransferList.withdraw(edit self, who: Size) -> List<Size> {
 
   if not @withdrawn.has(who) {
     @withdrawn.push(who)
-    if has_later_offer(@history) { @recent = (@recent else []) + [who] }
+    if @history.has_later_offer() { @recent = :kept(@recent.items() + [who]) }
   }
 
   for done, teacher in cancelled {
@@ -87,7 +87,7 @@ pub fn TransferList.withdraw(edit self, who: Size) -> List<Size> {
 // Starts again from these moves, and makes these withdrawals in order.
 fn TransferList.replay(edit self, take offered: Staffing, withdrawn: [Size]) {
   proved require is_part_of(@standing, offered) and are_possible(offered, withdrawn)
-  proved require has_later_offer(@history) or offered == @offered
+  proved require @history.has_later_offer() or offered == @offered
   proved require every who in withdrawn { stays(@standing, who) }
 
   claim @comparison == old @comparison and @history == old @history
@@ -99,7 +99,7 @@ fn TransferList.replay(edit self, take offered: Staffing, withdrawn: [Size]) {
   @offered = offered
   @withdrawn = []
   @cancelled_by = Map()
-  @recent = none
+  @recent = :kept([])
   for who in withdrawn { _ = @withdraw(who) }
 
   // A move that stood depends on nobody who was staying.
