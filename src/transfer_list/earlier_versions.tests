@@ -22,7 +22,7 @@ fn without_cleared_moves(list: TransferList) -> TransferList {
   var saved = json.decode<Saved>(list.encode())
   if edit saved.history is some(history) { history.cleared = none }
   saved.recent = none
-  restore(saved)
+  from_saved(saved)
 }
 
 test "the issue's moves are restored though an earlier version's offer cleared them out" {
@@ -56,7 +56,7 @@ test "a withdrawal that's taken back straight away doesn't show in an earlier ve
 
 // Returns the list as a version that didn't record recent withdrawals would have saved it.
 fn without_recent(list: TransferList) -> TransferList {
-  restore(Saved { ..json.decode<Saved>(list.encode()), recent: none })
+  from_saved(Saved { ..json.decode<Saved>(list.encode()), recent: none })
 }
 
 test "a withdrawal that an earlier version just recorded is taken back with no trace" {
@@ -78,7 +78,8 @@ test "an earlier version's last withdrawal isn't recent if it came before the la
 test "moves that an earlier version left out don't come back by withdrawing and coming back" {
   // The circle's first withdrawal was taken back, and that restored nothing.
   offered = offered_after(round_of("A B C D X", "A>B B>CX C>D D>A"), each([0], [0, 2]))
-  var list = restore(Saved { ..json.decode<Saved>(offered.encode()), withdrawn: [2], recent: none })
+  var list =
+    from_saved(Saved { ..json.decode<Saved>(offered.encode()), withdrawn: [2], recent: none })
   before = report.list_text(list)
   expect list.withdraw(3) == [] and list.reinstate(3) == [] and report.list_text(list) == before
   expect list.reinstate(2) == [0, 2, 3]

@@ -40,10 +40,7 @@ pub fn TransferList.reinstate(edit self, who: Size) -> List<Size> {
 
   before = copy @standing.places
   if @cleared_rows().is_empty() or @is_recent(who) {
-    var recent = copy @recent
-    if edit recent is :kept(teachers) { teachers.retain(other => other != who) }
-    @replay(@offered, @withdrawn.filter(other => other != who))
-    @recent = recent
+    @reinstate_rows_only(who)
   } else {
     @reinstate_with_cleared(who)
   }
@@ -57,32 +54,29 @@ fn TransferList.is_recent(self, who: Size) -> Bool {
   if @recent is :lacking { @guess_is_recent(who) } else { @recent.items().has(who) }
 }
 
-// Restores the rows that depend on no other withdrawal, and then any other moves that can be made.
+// Restores the rows that depend on no other withdrawal, as if this one had never been made.
+fn TransferList.reinstate_rows_only(edit self, who: Size) {
+  var recent = copy @recent
+  if edit recent is :kept(teachers) { teachers.retain(other => other != who) }
+  @replay(@offered, @withdrawn.filter(other => other != who), recent)
+}
+
+// Restores those rows, and then any other moves that can be made. No withdrawal is recent
+// afterwards.
 fn TransferList.reinstate_with_cleared(edit self, who: Size) {
   proved require @history.has_later_offer()
 
   claim is_reinstatement(old self, self, who)
 
   before = copy @standing
-  kept = @cleared_rows()
-  cancelled = kept + @cancelled_rows()
-  @replay(@offered, @withdrawn.filter(other => other != who))
+  cleared = @cleared_rows()
+  cancelled = cleared + @cancelled_rows()
+  @replay(@offered, @withdrawn.filter(other => other != who), recent: :kept([]))
 
-  for rows in kept {
-    if rows.position >= @history.group_ends.size
-        or rows.group.teachers.is_empty()
-        or rows.moves.any(move => move.who >= before.places.size) {
-      fail Damaged { reason: "it has a cancelled move that isn't there" }
-    }
-  }
-
-  @history.cleared = :kept(kept)
-  withdrawn = Set.of(@withdrawn)
-  @restore_moves(moves_to_try(cancelled, who, withdrawn, before))
-
-  waiting = waiting_for(@cleared_rows() + @cancelled_rows(), withdrawn, @standing)
-  @history.keep_cleared(move => waiting.has(move))
-  @recent = :kept([])
+  @check_cleared(cleared)
+  @history.cleared = :kept(cleared)  // They may have been a guess until now.
+  @restore_moves(moves_to_try(cancelled, who, Set.of(@withdrawn), before))
+  @forget_lost_moves()
 }
 
 // Restores those of these cancelled moves that disturb no standing move.
@@ -112,7 +106,13 @@ fn TransferList.restore_moves(edit self, moves: [Move]) {
   history.renumber(restored, groups.find_groups(offered.round.own_posts(), places))
   history.keep_cleared(move => restored.get(move.who) != move)
   @history = history
-  @replay(offered, @withdrawn)
+  @replay(offered, @withdrawn, @recent)
+}
+
+// A cleared move is lost once it's waiting for nobody who has withdrawn.
+fn TransferList.forget_lost_moves(edit self) {
+  waiting = waiting_for(@cleared_rows() + @cancelled_rows(), Set.of(@withdrawn), @standing)
+  @history.keep_cleared(move => waiting.has(move))
 }
 
 // A withdrawal that's taken back straight away leaves the very same list, except that one from an

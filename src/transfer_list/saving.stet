@@ -83,11 +83,11 @@ pub fn TransferList.decode(contents: [u8]) -> TransferList {
     if is_file_of(contents, list) { succeeds and result == list }
   }
 
-  restore(json.decode_saved<Saved>(contents) catch e { fail Damaged { reason: "{e}" } })
+  from_saved(json.decode_saved<Saved>(contents) catch e { fail Damaged { reason: "{e}" } })
 }
 
 // The moves are checked again, since anyone may have edited the file.
-fn restore(saved: Saved) -> TransferList {
+fn from_saved(saved: Saved) -> TransferList {
   claim if succeeds { saved_form(result) == saved }
   claim every list: TransferList {
     if saved_form(list) == saved { succeeds }
@@ -115,7 +115,7 @@ fn restore(saved: Saved) -> TransferList {
     standing: offered,
     withdrawn: [],
     cancelled_by: Map(),
-    recent: :kept([]),
+    recent: :kept([]),  // The file's own can only be put in once its withdrawals have been made.
   }
 
   // Those who withdrew before the latest offer have no move in it, so they cancel nothing here.
@@ -147,6 +147,17 @@ fn read_field<T: Copy>(field: List<T>?, has_later_offer: Bool) -> Recorded<T> {
   match field {
     some(items) => :kept(items)
     none => if has_later_offer { :lacking } else { :not_yet }
+  }
+}
+
+// A file opens whatever cleared rows it has, so they're checked just before they're restored.
+fn TransferList.check_cleared(self, cleared: [CancelledRows]) {
+  for rows in cleared {
+    if rows.position >= @history.group_ends.size
+        or rows.group.teachers.is_empty()
+        or rows.moves.any(move => move.who >= @standing.places.size) {
+      fail Damaged { reason: "it has a cancelled move that isn't there" }
+    }
   }
 }
 

@@ -84,14 +84,22 @@ pub fn TransferList.withdraw(edit self, who: Size) -> List<Size> {
   cancelled
 }
 
-// Starts again from these moves, and makes these withdrawals in order.
-fn TransferList.replay(edit self, take offered: Staffing, withdrawn: [Size]) {
+// Starts again from these moves, and makes these withdrawals in order. Afterwards, the ones that
+// are recent are those in `recent`.
+fn TransferList.replay(
+  edit self,
+  take offered: Staffing,
+  withdrawn: [Size],
+  take recent: Recorded<Size>,
+) {
   proved require is_part_of(@standing, offered) and are_possible(offered, withdrawn)
   proved require @history.has_later_offer() or offered == @offered
   proved require every who in withdrawn { stays(@standing, who) }
+  proved require every who in recent.items() { withdrawn.has(who) }
+  proved require is_known_form(@history, recent)
 
   claim @comparison == old @comparison and @history == old @history
-  claim @offered == old offered and @withdrawn == withdrawn
+  claim @offered == old offered and @withdrawn == withdrawn and @recent == old recent
   claim keeps_moves(old @standing, @standing)
 
   spec before = @standing
@@ -101,6 +109,7 @@ fn TransferList.replay(edit self, take offered: Staffing, withdrawn: [Size]) {
   @cancelled_by = Map()
   @recent = :kept([])
   for who in withdrawn { _ = @withdraw(who) }
+  @recent = recent
 
   // A move that stood depends on nobody who was staying.
   prove every who in 0..before.places.size {
