@@ -14,7 +14,7 @@ import ./round { WrongAnswer, has_id, is_of_sheets }
 import ./search
 import ./staffing { Staffing, fills_only_free_posts }
 import ./transfer_list {
-  Damaged, IssuedEarlier, TransferList, adds_winner, disturbs_nobody, is_file_of,
+  Damaged, IssuedEarlier, TransferList, adds_winner, disturbs_nobody, is_file_of, is_reinstatement,
 }
 
 // Arranges teacher transfers in circles and vacancy chains.
@@ -40,13 +40,16 @@ table Cause | exit_code: u8 {
   output    | 4
 }
 
+// What a command can do to a list that has been issued.
+type Change = withdraw(id: Text) | reinstate(id: Text) | reoffer
+
 type Failure { cause: Cause, message: Text }
 
 // A file is only ever written as a new list, which replaces nothing, or to record a withdrawal, a
 // reinstatement or an offer.
 claim never uses files except [files.read, io.save_new, io.update]
 claim never uses io.save_new except [issue]
-claim never uses io.update except [withdraw, reinstate, reoffer]
+claim never uses io.update except [change_list]
 
 // `run` claims that this call comes after the save, so there must be no other way to print.
 claim never uses Stdout except [io.write_stdout, cli.read, cli.report]
@@ -76,6 +79,8 @@ fn read_text(file: cli.File) -> Text {
 fn mistake_in(file: cli.File, message: Str) -> Failure {
   Failure { cause: :input, message: "{file.text()}: {message}" }
 }
+
+fn method_failure(message: Str) -> Failure { Failure { cause: :method, message } }
 
 fn compare_sheets(posts_file: cli.File, teachers_file: cli.File) -> Comparison {
   // The round that's checked is the one in these two files.
@@ -132,27 +137,9 @@ fn compare_sheets(posts_file: cli.File, teachers_file: cli.File) -> Comparison {
     }
 
     Comparison.checked(this_round, swapped, search.follow_wishes(this_round))
-  } catch e {
-    fail match e {
-      Failure(failure) => failure
-      Mistake(mistake) => mistake_in(teachers_file, mistake.message)
-      glue.LibraryError(error) => old_module_failed(error)
-      WrongAnswer(wrong) => wrong_answer(wrong)
-      Unsafe(list) => unsafe_list(list)
-    }
+  } catch Mistake(e) {
+    fail mistake_in(teachers_file, e.message)
   }
-}
-
-fn old_module_failed(error: glue.LibraryError) -> Failure {
-  Failure { cause: :method, message: "the old module failed: {error.message}" }
-}
-
-fn wrong_answer(wrong: WrongAnswer) -> Failure {
-  Failure { cause: :method, message: "the old module gave a wrong answer about {wrong.about}" }
-}
-
-fn unsafe_list(list: Unsafe) -> Failure {
-  Failure { cause: :method, message: "{list.method.title} made a list that breaks a rule" }
 }
 
 fn issue(posts: cli.File, teachers: cli.File, file: cli.File) -> TransferList {
@@ -197,20 +184,32 @@ spec fn is_withdrawal(was: TransferList, now: TransferList, who: Int) -> Bool {
     and now.withdrawn == if was.withdrawn.has(who) { was.withdrawn } else { was.withdrawn + [who] }
 }
 
-spec fn records_withdrawal(before: [u8], after: [u8], id: Str) -> Bool {
+// The list is the one before, with just this change.
+spec fn is_change(was: TransferList, now: TransferList, change: Change) -> Bool {
+  teachers = was.standing.round.teachers
+  match change {
+    :withdraw(id) => any who in 0..teachers.size {
+      has_id(teachers[who], id) and is_withdrawal(was, now, who)
+    }
+    :reinstate(id) => any who in 0..teachers.size {
+      has_id(teachers[who], id) and was.withdrawn.has(who) and is_reinstatement(was, now, who)
+    }
+    :reoffer => not was.history.predates_offers
+      and disturbs_nobody(was, now)
+      and any offer.run_both_methods(_, _) returned comparison { adds_winner(was, now, comparison) }
+  }
+}
+
+spec fn records_change(before: [u8], after: [u8], change: Change) -> Bool {
   any was: TransferList {
     any now: TransferList {
-      any who in 0..was.standing.places.size {
-        is_file_of(before, was)
-          and is_file_of(after, now)
-          and has_id(was.standing.round.teachers[who], id)
-          and is_withdrawal(was, now, who)
-      }
+      is_file_of(before, was) and is_file_of(after, now) and is_change(was, now, change)
     }
   }
 }
 
-fn withdraw(id: Str, file: cli.File) -> Text {
+// Makes a change to a saved list, taking turns with any other command. Returns what to print.
+fn change_list(file: cli.File, change: Change) -> Text {
   claim if succeeds {
     any io.update(path, _, _, _) returned _ { path == file.path() }
   }
@@ -218,103 +217,50 @@ fn withdraw(id: Str, file: cli.File) -> Text {
   var notice = ""
   io.update(file.path(), contents => {
     claim if succeeds {
-      contents is some(before) and records_withdrawal(before, result, id)
-    }
-
-    var list = decode_list(file, contents else fail io.error(file.path(), :missing))
-    who = list.standing.round.find_teacher(id) else fail mistake_in(file, "there's no teacher {id}")
-    cancelled = list.withdraw(who)
-    notice = report.withdrawal_text(list, who, cancelled)
-    list.encode().into_bytes()
-  }) catch io.Error(e) {
-    fail file_failure(e)
-  }
-
-  notice
-}
-
-spec fn records_reinstatement(before: [u8], after: [u8], id: Str) -> Bool {
-  any was: TransferList {
-    any now: TransferList {
-      any who in 0..was.standing.places.size {
-        is_file_of(before, was)
-          and is_file_of(after, now)
-          and has_id(was.standing.round.teachers[who], id)
-          and was.withdrawn.has(who)
-          and transfer_list.is_reinstatement(was, now, who)
-      }
-    }
-  }
-}
-
-fn reinstate(id: Str, file: cli.File) -> Text {
-  claim if succeeds {
-    any io.update(path, _, _, _) returned _ { path == file.path() }
-  }
-
-  var notice = ""
-  io.update(file.path(), contents => {
-    claim if succeeds {
-      contents is some(before) and records_reinstatement(before, result, id)
-    }
-
-    var list = decode_list(file, contents else fail io.error(file.path(), :missing))
-    who = list.standing.round.find_teacher(id) else fail mistake_in(file, "there's no teacher {id}")
-    if not list.withdrawn.has(who) { fail mistake_in(file, "{id} hasn't withdrawn") }
-
-    restored = list.reinstate(who) catch e { fail damaged_list(file, e) }
-    notice = report.reinstatement_text(list, who, restored)
-    list.encode().into_bytes()
-  }) catch io.Error(e) {
-    fail file_failure(e)
-  }
-
-  notice
-}
-
-spec fn records_offer(before: [u8], after: [u8], comparison: Comparison) -> Bool {
-  any was: TransferList {
-    any now: TransferList {
-      is_file_of(before, was)
-        and is_file_of(after, now)
-        and not was.history.predates_offers
-        and disturbs_nobody(was, now)
-        and adds_winner(was, now, comparison)
-    }
-  }
-}
-
-fn reoffer(file: cli.File) -> Text {
-  claim if succeeds {
-    any io.update(path, _, _, _) returned _ { path == file.path() }
-  }
-
-  var notice = ""
-  io.update(file.path(), contents => {
-    claim if succeeds {
-      contents is some(before) and any offer.run_both_methods(_, _) returned comparison {
-        records_offer(before, result, comparison)
-      }
+      contents is some(before) and records_change(before, result, change)
     }
 
     saved = contents else fail io.error(file.path(), :missing)
     var list = decode_list(file, saved)
-    is_granted = list.reoffer() catch e {
-      fail match e {
-        IssuedEarlier(_) => mistake_in(file, issued_earlier)
-        glue.LibraryError(error) => old_module_failed(error)
-        WrongAnswer(wrong) => wrong_answer(wrong)
-        Unsafe(unsafe) => unsafe_list(unsafe)
+    notice = match change {
+      :withdraw(id) => withdraw(edit list, id, file)
+      :reinstate(id) => reinstate(edit list, id, file)
+      :reoffer => reoffer(edit list, file) else {
+        notice = report.no_offer_text
+        return copy saved
       }
     }
 
-    notice = if is_granted { report.latest_offer_text(list) } else { report.no_offer_text }
-    if is_granted { list.encode().into_bytes() } else { copy saved }
+    list.encode().into_bytes()
   }) catch io.Error(e) {
     fail file_failure(e)
   }
 
   notice
+}
+
+fn teacher_named(list: TransferList, id: Str, file: cli.File) -> Size {
+  list.standing.round.find_teacher(id) else fail mistake_in(file, "there's no teacher {id}")
+}
+
+fn withdraw(edit list: TransferList, id: Str, file: cli.File) -> Text {
+  who = teacher_named(list, id, file)
+  cancelled = list.withdraw(who)
+  report.withdrawal_text(list, who, cancelled)
+}
+
+fn reinstate(edit list: TransferList, id: Str, file: cli.File) -> Text {
+  who = teacher_named(list, id, file)
+  if not list.withdrawn.has(who) { fail mistake_in(file, "{id} hasn't withdrawn") }
+
+  restored = list.reinstate(who) catch e { fail damaged_list(file, e) }
+  report.reinstatement_text(list, who, restored)
+}
+
+// Returns none if the offer grants nothing.
+fn reoffer(edit list: TransferList, file: cli.File) -> Text? {
+  is_granted = list.reoffer() catch IssuedEarlier(_) { fail mistake_in(file, issued_earlier) }
+  if is_granted { report.latest_offer_text(list) } else { none }
 }
 
 const issued_earlier = "an earlier version issued this list, so it may lack withdrawals or have "
@@ -325,9 +271,9 @@ fn run(command: Command) {
   claim before io.write_stdout(_) {
     match command {
       :issue(_, _, file) => issue(file: file.list) returned _
-      :withdraw(id, file) => withdraw(id, file.list) returned _
-      :reinstate(id, file) => reinstate(id, file.list) returned _
-      :reoffer(file) => reoffer(file.list) returned _
+      :withdraw(id, file) => change_list(file.list, :withdraw(id)) returned _
+      :reinstate(id, file) => change_list(file.list, :reinstate(id)) returned _
+      :reoffer(file) => change_list(file.list, :reoffer) returned _
       else => true
     }
   }
@@ -336,9 +282,9 @@ fn run(command: Command) {
     :compare(posts, teachers) => report.counts_text(compare_sheets(posts, teachers).counts())
     :issue(posts, teachers, file) => report.list_text(issue(posts, teachers, file.list))
     :show(file) => report.list_text(decode_list(file.list, read_text(file.list)))
-    :withdraw(teacher, file) => withdraw(teacher, file.list)
-    :reinstate(teacher, file) => reinstate(teacher, file.list)
-    :reoffer(file) => reoffer(file.list)
+    :withdraw(teacher, file) => change_list(file.list, :withdraw(teacher))
+    :reinstate(teacher, file) => change_list(file.list, :reinstate(teacher))
+    :reoffer(file) => change_list(file.list, :reoffer)
   }
 
   io.write_stdout(output) catch e {
@@ -348,7 +294,14 @@ fn run(command: Command) {
 
 fn main() -> u8 {
   command = cli.read<Command>("transfers") catch e { return cli.report(e) }
-  run(command) catch failure {
+  run(command) catch e {
+    failure = match e {
+      Failure(known) => known
+      glue.LibraryError(error) => method_failure("the old module failed: {error.message}")
+      WrongAnswer(wrong) => method_failure("the old module gave a wrong answer about {wrong.about}")
+      Unsafe(list) => method_failure("{list.method.title} made a list that breaks a rule")
+    }
+
     return io.report(failure.cause.exit_code, "transfers: {system.unquoted_line(failure.message)}")
   }
 
