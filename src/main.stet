@@ -222,21 +222,26 @@ fn change_list(file: cli.File, change: Change) -> Text {
 
     saved = contents else fail io.error(file.path(), :missing)
     var list = decode_list(file, saved)
-    notice = match change {
-      :withdraw(id) => withdraw(edit list, id, file)
-      :reinstate(id) => reinstate(edit list, id, file)
-      :reoffer => reoffer(edit list, file) else {
-        notice = report.no_offer_text
-        return copy saved
-      }
-    }
-
-    list.encode().into_bytes()
+    announced = make_change(edit list, change, file)
+    notice = announced else report.no_offer_text
+    if announced is none { copy saved } else { list.encode().into_bytes() }
   }) catch io.Error(e) {
     fail file_failure(e)
   }
 
   notice
+}
+
+// Returns what to print, or none for an offer that grants nothing, which leaves the file as it was.
+fn make_change(edit list: TransferList, change: Change, file: cli.File) -> Text? {
+  claim if succeeds { is_change(old list, list, change) }
+  claim if succeeds and result is none { list == old list }
+
+  match change {
+    :withdraw(id) => withdraw(edit list, id, file)
+    :reinstate(id) => reinstate(edit list, id, file)
+    :reoffer => reoffer(edit list, file)
+  }
 }
 
 fn teacher_named(list: TransferList, id: Str, file: cli.File) -> Size {
@@ -257,7 +262,6 @@ fn reinstate(edit list: TransferList, id: Str, file: cli.File) -> Text {
   report.reinstatement_text(list, who, restored)
 }
 
-// Returns none if the offer grants nothing.
 fn reoffer(edit list: TransferList, file: cli.File) -> Text? {
   is_granted = list.reoffer() catch IssuedEarlier(_) { fail mistake_in(file, issued_earlier) }
   if is_granted { report.latest_offer_text(list) } else { none }
