@@ -18,6 +18,8 @@ pub type Recorded<T> =
   | kept(List<T>)
 
 pub fn Recorded.items(self) -> [T] {
+  claim if self is :kept(kept) { result == kept } else { result.is_empty() }
+
   match self {
     :kept(items) => items
     :not_yet | :lacking => []
