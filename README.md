@@ -108,8 +108,9 @@ stays as it was, with its cancelled rows.
 
 **`reinstate`** takes back a withdrawal that was entered by mistake, and prints the moves that it
 restores. Each has the post and the offer number that it had. Another withdrawal holds a move back only
-while the move is that teacher's own, or can't be made unless they move. It makes no difference which of
-the two teachers withdrew first.
+while the move is that teacher's own, or can't be made unless they move. That's so whichever of the two
+teachers withdrew first, except that a withdrawal that's taken back straight away just leaves the list
+as it was.
 
     $ out/transfers reinstate T04 --list out/june.json
     The withdrawal of T04 (Suresh Menon) is taken back.
@@ -146,10 +147,10 @@ proofs don't cover what an earlier version did.
 - **A version without `reinstate`** kept no record of the moves that an offer cleared out. If it made a
   list's latest offer, the list counts as keeping the issue's cancelled moves, and those can be
   restored. A later offer's move that it cleared out can't be.
-- **No earlier version recorded which withdrawals are recent** (NOTES.md says what that means). In such
-  a list only the last withdrawal counts as recent. Even that one doesn't if a cleared move depends on
-  it alone, or if nothing is cancelled and the latest offer's counts show no change since. So the rule
-  on being reinstated straight away is proved only if today's version recorded the withdrawal.
+- **Some versions didn't record which withdrawals are recent** (NOTES.md says what that means). In their
+  lists only the last withdrawal counts as recent. Even that one doesn't if a cleared move depends on it
+  alone, or if nothing is cancelled and the latest offer's counts show no change since. So the rule on
+  being reinstated straight away is proved only if today's version recorded the withdrawal.
 - **Some versions told apart spellings that now match.** A list that was saved with two such spellings
   keeps them as two schools or subjects, even in later offers. An id that's typed exactly as it's
   printed names that teacher.

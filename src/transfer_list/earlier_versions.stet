@@ -1,17 +1,17 @@
 // The forms that a list's file has had, and the guesses that stand in for what each one lacks. They
 // all still open. A file has no version number, so its form shows in the fields that it leaves out.
 //
-// | Saved by                      | The file leaves out | The list has                  |
-// |-------------------------------|---------------------|-------------------------------|
-// | a version without `reoffer`   | history             | `predates_offers`             |
-// | any since, before offer 2     | cleared and recent  | `:not_yet` for both           |
-// | a version without `reinstate` | cleared and recent  | `:lacking` for both           |
-// | the first with `reinstate`    | recent              | `:lacking` for `recent`       |
-// | today's                       | nothing             | `:kept` for both              |
+// | Saved by                      | The file leaves out       | The list has            |
+// |-------------------------------|---------------------------|-------------------------|
+// | a version without `reoffer`   | history, offered, recent  | `predates_offers`       |
+// | any since, before offer 2     | cleared, offered, recent  | `:not_yet` for both     |
+// | a version without `reinstate` | cleared, recent           | `:lacking` for both     |
+// | the first with `reinstate`    | recent                    | `:lacking` for `recent` |
+// | today's                       | nothing                   | `:kept` for both        |
 //
-// The last three have a later offer. A list that predates offers may also lack withdrawals by
-// teachers who had no move, or have vacancies that nobody declared. That can't be guessed, so it
-// stays in its form and is never offered again.
+// "Both" are `History.cleared` and `recent`, and the last three forms have a later offer. A list
+// that predates offers may also lack withdrawals by teachers who had no move, or have vacancies
+// that nobody declared. That can't be guessed, so it stays in its form and is never offered again.
 //
 // What's lacking is guessed each time that it's needed, until a command has something to record
 // there. A withdrawal begins `recent`, so a list may lack `cleared` alone. An offer records both,
